@@ -45,3 +45,25 @@ fn greedy_numeral(number: Int) -> Text {
 test "every numeral is the one that the schoolbook method gives" {
   for number in 1..=3999 { expect format(number) == greedy_numeral(number) }
 }
+
+test "every numeral reads back as its number" {
+  for number in 1..=3999 { expect parse(greedy_numeral(number)) == number }
+}
+
+test "a numeral that isn't canonical is rejected" {
+  expect parse(each("iiii", "vx", "vv", "iix", "ivi", "ixi", "il", "ic", "im", "viv")) is none
+  expect parse(each("viiii", "xxxx", "xcx", "lxl", "dd", "cmc", "cmm", "mmmm")) is none
+}
+
+test "text that isn't just a lowercase numeral is rejected" {
+  expect parse(each("", " ", "12", "XII", "xIi", " xii", "xii.", "x ii", "xii\n", "ⅻ")) is none
+}
+
+test "of all the words of up to six roman letters, only the schoolbook's are accepted" {
+  numbers = Map.of_pairs(List.filled_by(3999, at => (greedy_numeral(at + 1), at + 1)))
+  var words: List<Text> = [""]
+  for _ in 0..6 {
+    words = words.flat_map(word => "ivxlcdm".char_list().map(letter => "{word}{letter}"))
+    for word in words { expect parse(word) == numbers.get(word) }
+  }
+}
