@@ -3,3 +3,139 @@
 pub module
 
 must be proved
+must only panic explicitly
+
+import ./roman
+
+// Roman numerals are lowercase.
+pub type Style = roman | arabic
+
+// Some consecutive pages that are numbered alike, such as a preface, a chapter or an appendix.
+pub data Run {
+  pages: Int,
+  style: Style,
+  // Whether the first page is numbered 1. Otherwise it carries on from the page before it.
+  restarts: Bool = false,
+}
+
+// The entry for one physical page. `run` is the index of the run that it belongs to.
+pub data Folio { run: Size, style: Style, number: Int }
+  where number >= 1 and (style == :arabic or number <= roman.largest)
+
+// Why a book can't be numbered. Each case holds the index of the first run that's at fault.
+pub type Refusal = no_pages(Size) | too_large_for_roman(Size)
+
+Refusal is Shown {
+  fn text(self) -> Text {
+    match self {
+      :no_pages(run) => "the run at index {run} needs at least one page"
+      :too_large_for_roman(run) =>
+        "the run at index {run} needs a roman numeral above {roman.largest}"
+    }
+  }
+}
+
+// Returns an entry for each physical page of the book, in order.
+pub fn assign(runs: [Run]) -> List<Folio> fails Refusal {
+  claim succeeds == every index in 0..runs.size { can_number(runs, index) }
+  claim if succeeds {
+    result.size == page_count(runs) and has_every_page(result, runs)
+  }
+
+  claim if succeeds { is_in_order(result, runs) and counts_up(result, runs) }
+
+  var folios = List<Folio>()
+  for index, run in runs {
+    invariant every done in 0..index { can_number(runs, done) }
+    invariant folios.size == page_count(runs[..index])
+    invariant if folios.last() is some(last) {
+      last.run == index - 1
+        and last.number == last_number(runs[..index])
+        and last.number <= folios.size
+    } else {
+      index == 0
+    }
+
+    invariant every folio in folios { folio.run < index }
+    invariant has_every_page(folios, runs[..index])
+    invariant is_in_order(folios, runs)
+    invariant counts_up(folios, runs)
+
+    // Skipping an empty run would silently lose its restart.
+    if run.pages < 1 { fail :no_pages(index) }
+
+    counted = if run.restarts { 0 } else { folios.last()?.number else 0 }
+    if run.style == :roman and run.pages > roman.largest - counted {
+      fail :too_large_for_roman(index)
+    }
+
+    folios.append(List.filled_by(run.pages, page => Folio {
+      run: index,
+      style: run.style,
+      number: counted + page + 1,
+    }))
+  }
+
+  folios
+}
+
+// Returns what's printed on the page, such as "xii" or "12".
+pub fn Folio.printed(self) -> Text {
+  claim never panics
+  claim result.bytes == match @style {
+    :roman => roman.numeral(@number)
+    :arabic => signed_decimal(@number)
+  }
+
+  match @style {
+    :roman => roman.format(@number) else panic("a roman folio's number always has a numeral")
+    :arabic => "{@number}"
+  }
+}
+
+// The claims above are written in terms of these definitions, which are never compiled.
+
+// Each run has as many entries as it has pages.
+spec fn has_every_page(folios: [Folio], runs: [Run]) -> Bool {
+  every index, run in runs { folios.count(folio => folio.run == index) == run.pages }
+}
+
+// Each entry has the style of its run, and the runs come in the order that they were given.
+spec fn is_in_order(folios: [Folio], runs: [Run]) -> Bool {
+  (every folio in folios {
+    folio.run < runs.size and folio.style == runs[folio.run].style
+  }) and every at in 1..folios.size { folios[at - 1].run <= folios[at].run }
+}
+
+// The book's first page is 1, and so is that of a run that restarts. Any other adds exactly one.
+spec fn counts_up(folios: [Folio], runs: [Run]) -> Bool {
+  every at, folio in folios {
+    starts_over = at == 0 or (opened_run(folios, runs, at) is some(run) and run.restarts)
+    folio.number == if starts_over { 1 } else { folios[at - 1].number + 1 }
+  }
+}
+
+// The run whose first page is at this position, if there is one.
+spec fn opened_run(folios: [Folio], runs: [Run], at: Int) -> Run? {
+  folio = try folios.get(at)
+  if at > 0 and folios[at - 1].run == folio.run { none } else { runs.get(folio.run) }
+}
+
+// A run needs a page, and a roman one needs a numeral for its last page.
+spec fn can_number(runs: [Run], index: Int) -> Bool {
+  runs.get(index) is some(run)
+    and run.pages >= 1
+    and (run.style == :arabic or last_number(runs[..index + 1]) <= 3999)
+}
+
+// How many physical pages a book of these runs has.
+spec fn page_count(runs: [Run]) -> Int {
+  last = runs.last() else return 0
+  page_count(runs[..runs.size - 1]) + last.pages
+}
+
+// The number of such a book's last page.
+spec fn last_number(runs: [Run]) -> Int {
+  last = runs.last() else return 0
+  if last.restarts { last.pages } else { last_number(runs[..runs.size - 1]) + last.pages }
+}
