@@ -16,11 +16,15 @@ pub data Run {
   style: Style,
   // Whether the first page is numbered 1. Otherwise it carries on from the page before it.
   restarts: Bool = false,
+  // Whether the first page has to be a right-hand one. If it would fall on a verso, a blank goes
+  // there.
+  opens_on_recto: Bool = false,
 }
 
-// The entry for one physical page. `run` is the index of the run that it belongs to.
-pub data Folio { run: Size, style: Style, number: Int }
-  where number >= 1 and (style == :arabic or number <= roman.largest)
+// The entry for one physical page. `run` is the index of the run that it belongs to. A blank verso
+// belongs to the run before it, and has a number though it prints none.
+pub data Folio { run: Size, style: Style, number: Int, is_blank: Bool = false }
+  where number >= 1 and (is_blank or style == :arabic or number <= roman.largest)
 
 // Why a book can't be numbered. Each case holds the index of the first run that's at fault.
 pub type Refusal = no_pages(Size) | too_large_for_roman(Size)
@@ -35,7 +39,8 @@ Refusal is Shown {
   }
 }
 
-// Returns an entry for each physical page of the book, in order.
+// Returns an entry for each physical page of the book, in order. The first is a recto, and so is
+// each one at an even index.
 pub fn assign(runs: [Run]) -> List<Folio> fails Refusal {
   claim succeeds == every index in 0..runs.size { can_number(runs, index) }
   claim if succeeds {
@@ -43,6 +48,9 @@ pub fn assign(runs: [Run]) -> List<Folio> fails Refusal {
   }
 
   claim if succeeds { is_in_order(result, runs) and counts_up(result, runs) }
+  claim if succeeds {
+    opens_on_rectos(result, runs) and needs_every_blank(result, runs)
+  }
 
   var folios = List<Folio>()
   for index, run in runs {
@@ -50,6 +58,7 @@ pub fn assign(runs: [Run]) -> List<Folio> fails Refusal {
     invariant folios.size == page_count(runs[..index])
     invariant if folios.last() is some(last) {
       last.run == index - 1
+        and not last.is_blank
         and last.number == last_number(runs[..index])
         and last.number <= folios.size
     } else {
@@ -60,9 +69,16 @@ pub fn assign(runs: [Run]) -> List<Folio> fails Refusal {
     invariant has_every_page(folios, runs[..index])
     invariant is_in_order(folios, runs)
     invariant counts_up(folios, runs)
+    invariant opens_on_rectos(folios, runs)
+    invariant needs_every_blank(folios, runs)
 
     // Skipping an empty run would silently lose its restart.
     if run.pages < 1 { fail :no_pages(index) }
+
+    if run.opens_on_recto and folios.size % 2 == 1 {
+      recto = folios[folios.size - 1]
+      folios.push(Folio { ..recto, number: recto.number + 1, is_blank: true })
+    }
 
     counted = if run.restarts { 0 } else { folios.last()?.number else 0 }
     if run.style == :roman and run.pages > roman.largest - counted {
@@ -79,14 +95,17 @@ pub fn assign(runs: [Run]) -> List<Folio> fails Refusal {
   folios
 }
 
-// Returns what's printed on the page, such as "xii" or "12".
+// Returns what's printed on the page, such as "xii" or "12". That's empty for a blank verso.
 pub fn Folio.printed(self) -> Text {
   claim never panics
-  claim result.bytes == match @style {
-    :roman => roman.numeral(@number)
-    :arabic => signed_decimal(@number)
-  }
+  claim result.is_empty() == @is_blank
+  claim @is_blank
+    or result.bytes == match @style {
+      :roman => roman.numeral(@number)
+      :arabic => signed_decimal(@number)
+    }
 
+  if @is_blank { return "" }
   match @style {
     :roman => roman.format(@number) else panic("a roman folio's number always has a numeral")
     :arabic => "{@number}"
@@ -95,9 +114,11 @@ pub fn Folio.printed(self) -> Text {
 
 // The claims above are written in terms of these definitions, which are never compiled.
 
-// Each run has as many entries as it has pages.
+// Each run has as many entries as it has pages, apart from blanks.
 spec fn has_every_page(folios: [Folio], runs: [Run]) -> Bool {
-  every index, run in runs { folios.count(folio => folio.run == index) == run.pages }
+  every index, run in runs {
+    folios.count(folio => folio.run == index and not folio.is_blank) == run.pages
+  }
 }
 
 // Each entry has the style of its run, and the runs come in the order that they were given.
@@ -112,6 +133,25 @@ spec fn counts_up(folios: [Folio], runs: [Run]) -> Bool {
   every at, folio in folios {
     starts_over = at == 0 or (opened_run(folios, runs, at) is some(run) and run.restarts)
     folio.number == if starts_over { 1 } else { folios[at - 1].number + 1 }
+  }
+}
+
+// A run that has to open on a recto does.
+spec fn opens_on_rectos(folios: [Folio], runs: [Run]) -> Bool {
+  every at in 0..folios.size {
+    if opened_run(folios, runs, at) is some(run) and run.opens_on_recto { at % 2 == 0 }
+  }
+}
+
+// A blank is always a verso, and faces the first page of a run that has to open on a recto.
+spec fn needs_every_blank(folios: [Folio], runs: [Run]) -> Bool {
+  every at, folio in folios {
+    if folio.is_blank {
+      at % 2 == 1
+        and folios[at - 1].run == folio.run
+        and opened_run(folios, runs, at + 1) is some(run)
+        and run.opens_on_recto
+    }
   }
 }
 
@@ -131,11 +171,18 @@ spec fn can_number(runs: [Run], index: Int) -> Bool {
 // How many physical pages a book of these runs has.
 spec fn page_count(runs: [Run]) -> Int {
   last = runs.last() else return 0
-  page_count(runs[..runs.size - 1]) + last.pages
+  before = page_count(runs[..runs.size - 1])
+  before + blanks_before(last, before) + last.pages
 }
 
 // The number of such a book's last page.
 spec fn last_number(runs: [Run]) -> Int {
   last = runs.last() else return 0
-  if last.restarts { last.pages } else { last_number(runs[..runs.size - 1]) + last.pages }
+  if last.restarts { return last.pages }
+  earlier = runs[..runs.size - 1]
+  last_number(earlier) + blanks_before(last, page_count(earlier)) + last.pages
+}
+
+spec fn blanks_before(run: Run, pages_before: Int) -> Int {
+  if run.opens_on_recto { pages_before % 2 } else { 0 }
 }
