@@ -36,6 +36,14 @@ test "the roman limit is on a page's number, and not on its place in the book" {
   expect printed([body, Run { pages: 1, style: :arabic }]).last() == "4000"
 }
 
+test "a roman run is refused if the count is already past the limit" {
+  expect assign([
+    Run { pages: 3997, style: :roman },
+    Run { pages: 3, style: :arabic },
+    Run { pages: 3997, style: :roman },
+  ]) fails :too_large_for_roman(2)
+}
+
 test "a refusal says what's wrong, and where" {
   expect "{Refusal.no_pages(2)}" == "the run at index 2 needs at least one page"
   expect "{Refusal.too_large_for_roman(0)}" == "the run at index 0 needs a roman numeral above 3999"
@@ -74,4 +82,65 @@ test "a blank counts toward the roman limit of the pages after it" {
   last = Run { pages: 2, style: :roman }
   expect printed([chapter(3997), last]).last() == "mmmcmxcix"
   expect assign([chapter(3997), Run { ..last, opens_on_recto: true }]) fails :too_large_for_roman(1)
+}
+
+// A plain model, which turns the pages one at a time as a typesetter would.
+fn turn_pages(runs: [Run]) -> List<Folio> fails Refusal {
+  var book = List<Folio>(), counter = 0, is_recto_next = true
+  for index, run in runs {
+    if run.pages <= 0 { fail :no_pages(index) }
+
+    while run.opens_on_recto and not is_recto_next {
+      counter += 1
+      book.push(Folio {
+        run: index - 1,
+        style: runs[index - 1].style,
+        number: counter,
+        is_blank: true,
+      })
+
+      is_recto_next = not is_recto_next
+    }
+
+    if run.restarts { counter = 0 }
+    for _ in 0..run.pages {
+      counter += 1
+      if run.style == :roman and counter > 3999 { fail :too_large_for_roman(index) }
+      book.push(Folio { run: index, style: run.style, number: counter })
+      is_recto_next = not is_recto_next
+    }
+  }
+
+  book
+}
+
+// A few of the longer runs together land on either side of the roman limit.
+table Length     | pages: Int {
+  empty          | 0
+  one            | 1
+  two            | 2
+  three          | 3
+  half_the_limit | 1999
+  near_the_limit | 3997
+}
+
+test "a book gets the same folios, or the same refusal, as from the model" (
+  parts: [(Length, Style, Bool, Bool); 6],
+) {
+  runs = parts.map(((length, style, restarts, opens_on_recto)) => Run {
+    pages: length.pages,
+    style,
+    restarts,
+    opens_on_recto,
+  })
+
+  for size in 0..=runs.size {
+    expect outcome(() => assign(runs[..size])) == outcome(() => turn_pages(runs[..size]))
+  }
+}
+
+type Outcome = numbered(List<Folio>) | refused(Refusal)
+
+fn outcome(number_book: fn() -> List<Folio> fails Refusal) -> Outcome {
+  :numbered(number_book() catch refusal { return :refused(refusal) })
 }
