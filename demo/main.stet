@@ -1,0 +1,41 @@
+// A program that uses the package. It numbers a short book, prints the folios of each section, and
+// follows some cross-references.
+import folios { Folio, Run }
+import folios/roman
+
+data Section { title: Text, run: Run }
+
+const sections: List<Section> = [
+  Section { title: "Title pages", run: Run { pages: 3, style: :roman } },
+  Section { title: "Preface", run: Run { pages: 3, style: :roman, opens_on_recto: true } },
+  Section {
+    title: "Chapter One",
+    run: Run { pages: 5, style: :arabic, restarts: true, opens_on_recto: true },
+  },
+  Section { title: "Chapter Two", run: Run { pages: 3, style: :arabic, opens_on_recto: true } },
+  Section { title: "Appendix", run: Run { pages: 2, style: :arabic } },
+]
+
+fn label(folio: Folio) -> Text {
+  if folio.is_blank { "(blank)" } else { folio.printed() }
+}
+
+fn follow(reference: Str, book: [Folio]) -> Text {
+  number = roman.parse(reference) else return "that isn't a roman numeral"
+  at = book.find_where(folio => folio.style == :roman and folio.number == number)
+    else return "the book has no such page"
+  "physical page {at + 1}, in {sections[book[at].run].title}"
+}
+
+fn main() {
+  book = folios.assign(sections.map(section => section.run))
+  for index, section in sections {
+    labels = book.filter(folio => folio.run == index).map(label)
+    Console.print("{section.title.pad_end(12)} {labels.join(" ")}")
+  }
+
+  Console.print("")
+  for reference in ["vi", "xii", "iiii"] {
+    Console.print("see page {reference}: {follow(reference, book)}")
+  }
+}
