@@ -44,9 +44,10 @@ These hold for every input, provided that the result fits in memory.
 - A blank prints nothing. Any other page prints its number in its style, and that text reads back as the number.
 - A run that asks for a recto opens on one. A blank is only ever the verso just before such a run, so there are never two in a row, or one at either end of the book.
 - A book is refused exactly when a run has no pages or would print a numeral above 3999.
+- A refusal names the first run at fault, and gives that run's reason. The runs before it make a book that's accepted.
 
 ## What's only tested
-- Which run and which reason a refusal gives, and how it's worded. Generated books are compared with a plain model that turns the pages one by one.
+- How a refusal is worded.
 - That the proofs' definition of a canonical numeral is the usual one. All 3999 are compared with the schoolbook method.
 
 A `Folio` that you build by hand is checked at run time. It panics if its number is below 1, or would have to print as a numeral above 3999.

@@ -43,6 +43,11 @@ Refusal is Shown {
 // each one at an even index.
 pub fn assign(runs: [Run]) -> List<Folio> fails Refusal {
   claim succeeds == every index in 0..runs.size { can_number(runs, index) }
+  claim if fails :no_pages(index) { is_first_at_fault(runs, index) and runs[index].pages < 1 }
+  claim if fails :too_large_for_roman(index) {
+    is_first_at_fault(runs, index) and runs[index].pages >= 1 and runs[index].style == :roman
+  }
+
   claim if succeeds {
     result.size == page_count(runs) and has_every_page(result, runs)
   }
@@ -166,6 +171,13 @@ spec fn can_number(runs: [Run], index: Int) -> Bool {
   runs.get(index) is some(run)
     and run.pages >= 1
     and (run.style == :arabic or last_number(runs[..index + 1]) <= 3999)
+}
+
+// The run at this index can't be numbered, and all those before it can.
+spec fn is_first_at_fault(runs: [Run], index: Int) -> Bool {
+  0 <= index < runs.size
+    and not can_number(runs, index)
+    and every earlier in 0..index { can_number(runs, earlier) }
 }
 
 // How many physical pages a book of these runs has.

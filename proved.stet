@@ -30,3 +30,10 @@ pub proof fn no_paper_is_wasted(runs: [Run]) {
     }
   }
 }
+
+// A refusal never sends a designer to the wrong run. The book is fine up to the run that it names.
+pub proof fn runs_before_a_refusal_are_accepted(runs: [Run]) {
+  claim if folios.assign(runs) fails :no_pages(index) | :too_large_for_roman(index) {
+    index < runs.size and folios.assign(runs[..index]) succeeds
+  }
+}
