@@ -53,6 +53,7 @@ pub fn assign(runs: [Run]) -> List<Folio> fails Refusal {
   }
 
   claim if succeeds { is_in_order(result, runs) and counts_up(result, runs) }
+  claim if succeeds { (result.last()?.number else 0) == last_number(runs) }
   claim if succeeds {
     opens_on_rectos(result, runs) and needs_every_blank(result, runs)
   }

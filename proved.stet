@@ -37,3 +37,11 @@ pub proof fn runs_before_a_refusal_are_accepted(runs: [Run]) {
     index < runs.size and folios.assign(runs[..index]) succeeds
   }
 }
+
+// No roman run is refused needlessly. In arabic, its last page would be numbered above 3999.
+pub proof fn refused_roman_run_is_too_large(runs: [Run], in_arabic: [Run]) {
+  claim if folios.assign(runs) fails :too_large_for_roman(index)
+      and in_arabic == runs[..index] + [Run { ..runs[index], style: :arabic }] {
+    folios.assign(in_arabic) returns book and book.last() is some(last) and last.number > 3999
+  }
+}
