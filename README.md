@@ -36,7 +36,8 @@ Give each chapter or other section a `Run` of its own. It has a count of `pages`
 A `Folio` has its `number`, its `style`, the index of its `run`, and whether it `is_blank`.
 
 ## What's proved
-These hold for every input, provided that the result fits in memory.
+These hold for every input, provided that memory doesn't run out.
+- `assign`, `printed`, `format` and `parse` never panic or loop forever.
 - Every number from 1 to 3999 has a numeral, which reads back as that number. No other number has one.
 - The parser accepts exactly the numerals that `format` writes, which are the canonical ones.
 - Every physical page gets exactly one entry. Each run gets as many printed pages as it asked for, in its own style and in the order given.

@@ -4,6 +4,7 @@ pub module
 
 must be proved
 must only panic explicitly
+must terminate
 
 import ./roman
 
@@ -42,6 +43,7 @@ Refusal is Shown {
 // Returns an entry for each physical page of the book, in order. The first is a recto, and so is
 // each one at an even index.
 pub fn assign(runs: [Run]) -> List<Folio> fails Refusal {
+  claim never panics
   claim succeeds == every index in 0..runs.size { can_number(runs, index) }
   claim if fails :no_pages(index) { is_first_at_fault(runs, index) and runs[index].pages < 1 }
   claim if fails :too_large_for_roman(index) {

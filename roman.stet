@@ -4,6 +4,7 @@ pub module
 
 must be proved
 must not panic
+must terminate
 
 // The largest number that has a numeral, which is "mmmcmxcix".
 pub const largest = 3999
