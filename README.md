@@ -44,6 +44,7 @@ These hold for every input, provided that memory doesn't run out.
 - The book's first page is 1, and so is the first page of a run that restarts. Every other page, blank or not, is exactly one more than the page before it. So no number repeats without a restart.
 - A blank prints nothing. Any other page prints its number in its style, and that text reads back as the number.
 - A run that asks for a recto opens on one. A blank is only ever the verso just before such a run, so there are never two in a row, or one at either end of the book.
+- If every run that restarts also asks for a recto, odd numbers are on rectos and even ones on versos.
 - A book is refused exactly when a run has no pages or would print a numeral above 3999. A run that's refused as too large would, in arabic, end on a page above 3999.
 - A refusal names the first run at fault, and gives that run's reason. The runs before it make a book that's accepted.
 

@@ -45,3 +45,14 @@ pub proof fn refused_roman_run_is_too_large(runs: [Run], in_arabic: [Run]) {
     folios.assign(in_arabic) returns book and book.last() is some(last) and last.number > 3999
   }
 }
+
+// If every restart opens on a recto, a reader finds odd numbers on rectos and even ones on versos.
+pub proof fn odd_numbers_are_on_rectos(runs: [Run], at: Int) {
+  require every run in runs {
+    if run.restarts { run.opens_on_recto }
+  }
+
+  claim if folios.assign(runs) returns book and 0 <= at < book.size {
+    (book[at].number % 2 == 1) == (at % 2 == 0)
+  }
+}
