@@ -52,4 +52,5 @@ These hold for every input, provided that memory doesn't run out.
 - How a refusal is worded.
 - That the proofs' definition of a canonical numeral is the usual one. All 3999 are compared with the schoolbook method.
 
-A `Folio` that you build by hand is checked at run time. It panics if its number is below 1, or would have to print as a numeral above 3999.
+## What's checked at run time
+A `Folio` that you build or change by hand panics if its number is below 1, or would have to print as a numeral above 3999. Tests try both sides of each limit.

@@ -1,3 +1,6 @@
+import sim
+import tasks
+
 fn printed(runs: [Run]) -> List<Text> { assign(runs).map(folio => folio.printed()) }
 
 test "roman front matter is followed by a body that restarts in arabic" {
@@ -82,6 +85,49 @@ test "a blank counts toward the roman limit of the pages after it" {
   last = Run { pages: 2, style: :roman }
   expect printed([chapter(3997), last]).last() == "mmmcmxcix"
   expect assign([chapter(3997), Run { ..last, opens_on_recto: true }]) fails :too_large_for_roman(1)
+}
+
+// Makes a folio, and returns whether that panicked. Nothing prints it, so only its type can object.
+fn panics(make: concurrent fn() -> Folio) -> Bool {
+  sim.allow_panics(1)
+  _ = tasks.isolated(make) catch stop { return stop.reason == :panic }
+  false
+}
+
+test "a folio that's built by hand panics if its number is below 1" {
+  style = each(Style.all)
+  number = each(0, -1, Int.min_value())
+  is_blank = each(false, true)
+  expect panics(() => Folio { run: 0, style, number, is_blank })
+}
+
+test "a folio that's built by hand panics if it would print a numeral above 3999" {
+  number = each(4000, 4001, Int.max_value())
+  expect panics(() => Folio { run: 0, style: :roman, number })
+}
+
+fn unblanked(take folio: Folio) -> Folio {
+  var shown = folio
+  shown.is_blank = false
+  shown
+}
+
+test "a folio panics if a change to a field would make it print a numeral above 3999" {
+  expect not panics(() => unblanked(Folio { run: 0, style: :roman, number: 3999, is_blank: true }))
+  blank = assign([Run { pages: 3999, style: :roman }, chapter(1)])[3999]
+  expect panics(() => unblanked(blank))
+}
+
+test "any other folio can be built by hand, and printed" {
+  expect Folio { run: 0, style: :roman, number: 1 }.printed() == "i"
+  expect Folio { run: 0, style: :roman, number: 3999 }.printed() == "mmmcmxcix"
+  expect Folio { run: 0, style: :arabic, number: 1 }.printed() == "1"
+  expect Folio { run: 0, style: :arabic, number: 4000 }.printed() == "4000"
+  expect Folio { run: 0, style: :arabic, number: Int.max_value() }.printed()
+    == "9223372036854775807"
+
+  number = each(1, 4000, Int.max_value())
+  expect Folio { run: 0, style: each(Style.all), number, is_blank: true }.printed() == ""
 }
 
 // A plain model, which turns the pages one at a time as a typesetter would.
