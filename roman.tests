@@ -59,6 +59,10 @@ test "text that isn't just a lowercase numeral is rejected" {
   expect parse(each("", " ", "12", "XII", "xIi", " xii", "xii.", "x ii", "xii\n", "ⅻ")) is none
 }
 
+test "a numeral in capitals is accepted once it's lowered, as README.md advises" {
+  expect parse(each("XII", "xIi").lower_ascii()) == 12
+}
+
 test "of all the words of up to six roman letters, only the schoolbook's are accepted" {
   numbers = Map.of_pairs(List.filled_by(3999, at => (greedy_numeral(at + 1), at + 1)))
   var words: List<Text> = [""]
