@@ -6,6 +6,7 @@
 - **Whose number does a blank verso take?** It carries on from the page before it. So front matter that ends on v is followed by a blank vi, and then by page 1.
 - **Does a restart imply a recto?** No, the two are asked for separately. A run that only restarts can put page 1 on a verso.
 - **What does a run of no pages mean?** It's refused, since skipping it would silently lose its restart or its recto.
+- **Is there a longest book?** The spec gives none, so an arabic run may have any number of pages. A count that's too large for memory stops the program and isn't refused, so a caller has to limit counts that come from outside.
 
 ## Rules that must always hold
 1. Any number from 1 to 3999 that I turn into a numeral reads back as the same number.
@@ -14,6 +15,7 @@
 4. A blank verso is counted, but nothing is printed on it. Every other page prints its number.
 5. Numbers go up by exactly one from page to page, except where a run restarts at 1.
 6. A chapter that has to open on a recto does, and no blank is added that isn't needed for that.
+7. A refusal names the first run at fault and its reason, and gives no folios.
 
 ## Other rules
 - The book's first physical page is a recto, and is numbered 1 whether or not its run restarts.
@@ -21,5 +23,4 @@
 - A change of style doesn't restart the count: iv is followed by 5.
 - No blank is added after the last run, so a book can have an odd number of pages.
 - A book is refused if a page would have to print a roman numeral above 3999. A blank prints nothing, so it may count as 4000.
-- A refusal names the first run at fault, and gives no folios.
 - A numeral is parsed by itself, with no spaces or punctuation around it.

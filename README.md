@@ -36,7 +36,7 @@ Give each chapter or other section a `Run` of its own. It has a count of `pages`
 A `Folio` has its `number`, its `style`, the index of its `run`, and whether it `is_blank`.
 
 ## What's proved
-These hold for every input, provided that memory doesn't run out.
+These hold for every input, provided that memory doesn't run out. An arabic run has no limit, so one with more pages than memory holds stops the program, even if a later run would have been refused.
 - `assign`, `printed`, `format` and `parse` never panic or loop forever.
 - Every number from 1 to 3999 has a numeral, which reads back as that number. No other number has one.
 - The parser accepts exactly the numerals that `format` writes, which are the canonical ones.
@@ -49,9 +49,12 @@ These hold for every input, provided that memory doesn't run out.
 - A refusal names the first run at fault, and gives that run's reason. The runs before it make a book that's accepted.
 
 ## What's only tested
+- That the proofs' definitions of a book mean what a typesetter would. Generated books, and their refusals, are compared with a plain model that turns the pages one by one.
+- That a `Run`'s two options are off unless you ask for them.
 - How a refusal is worded.
 - The example above. test/readme.sh adds the package to a new program, runs the example there, and compares what it prints with its comments.
-- That "XII" is accepted once it's lowered, and the demo's output.
+- That "XII" is accepted once it's lowered.
+- What the demo prints.
 - That the proofs' definition of a canonical numeral is the usual one. All 3999 are compared with the schoolbook method.
 
 ## What's checked at run time
