@@ -16,3 +16,17 @@ test "the demo numbers its book and follows its cross-references" {
     "see page iiii: that isn't a roman numeral",
   ]
 }
+
+test "a roman reference leads to its page of the front matter, and never into the body" {
+  book = folios.assign(sections.map(section => section.run))
+
+  // The front matter is eight pages, counting its blanks. The body has a 9, a 10 and an 11.
+  for number in 1..=3999 {
+    reference = roman.format(number) else panic("every number up to 3999 has a numeral")
+    expect follow(reference, book) == match number {
+      1..=4 => "physical page {number}, in Title pages"
+      5..=8 => "physical page {number}, in Preface"
+      else => "the book has no such page"
+    }
+  }
+}
