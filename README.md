@@ -54,7 +54,7 @@ These hold for every input, provided that memory doesn't run out. An arabic run 
 - How a refusal is worded.
 - The example above. test/readme.sh adds the package to a new program, runs the example there, and compares what it prints with its comments.
 - That "XII" is accepted once it's lowered.
-- What the demo prints.
+- What the demo prints, and where its cross-references lead.
 - That the proofs' definition of a canonical numeral is the usual one. All 3999 are compared with the schoolbook method.
 
 ## What's checked at run time
