@@ -1,11 +1,6 @@
 # Notes
 
 ## Open questions
-- **Is "XII" a canonical numeral?** The spec only speaks of lowercase, so capitals are rejected, and each number has one spelling. A caller that wants them can lower the text first. Or `parse` could accept them.
-- **Where in a run can a blank be forced?** Only before its first page. So each chapter is a run of its own, which carries on the numbering unless it restarts. Or a run could list the pages that its chapters open on.
-- **Whose number does a blank verso take?** It carries on from the page before it. So front matter that ends on v is followed by a blank vi, and then by page 1. If it went with the next run, a chapter that restarts would open on 2, or follow a page 0.
-- **Does a restart imply a recto?** No, the two are asked for separately. A run that only restarts can put page 1 on a verso, with no warning, and then rectos have even numbers until the next restart. Or every restart could force a recto.
-- **What does a run of no pages mean?** It's refused, since skipping it would silently lose its restart or its recto. One that asks for neither, such as empty front matter, is refused too, so a caller has to leave it out. Or such a run could be skipped.
 - **Is there a longest book?** The spec gives none, so an arabic run may have any number of pages. A count that's too large for memory stops the program and isn't refused, even if a later run is at fault. So a caller has to limit the total of counts that come from outside. Ten million pages take about 350 MB. Or `assign` could refuse a book above a limit, which the owner or the caller would choose.
 
 ## Rules that must always hold
@@ -21,6 +16,11 @@
 - The book's first physical page is a recto, and is numbered 1 whether or not its run restarts.
 - A page's side goes by its place in the book, and not by whether its number is odd.
 - A change of style doesn't restart the count: iv is followed by 5.
+- A restart doesn't imply a recto, so a run that only restarts can put page 1 on a verso.
+- A blank is forced only before a run's first page, so each chapter is a run.
+- A blank carries on the count of the run before it: v is followed by a blank vi, and then by a restart's 1.
 - No blank is added after the last run, so a book can have an odd number of pages.
+- A run of no pages is refused, even if it asks for nothing else.
 - A book is refused if a page would have to print a roman numeral above 3999. A blank prints nothing, so it may count as 4000.
+- Only lowercase numerals are canonical, so "XII" is rejected.
 - A numeral is parsed by itself, with no spaces or punctuation around it.

@@ -25,6 +25,10 @@ test "a run without pages is refused" {
   expect assign([Run { pages: 2, style: :roman }, empty, empty]) fails :no_pages(1)
 }
 
+test "a run without pages is refused even if it asks for nothing else" {
+  expect assign([Run { pages: 0, style: each(Style.all) }, chapter(1)]) fails :no_pages(0)
+}
+
 test "roman folios go up to 3999, and no further" {
   expect printed([Run { pages: 3999, style: :roman }]).last() == "mmmcmxcix"
   expect assign([
