@@ -91,6 +91,20 @@ test "a blank counts toward the roman limit of the pages after it" {
   expect assign([chapter(3997), Run { ..last, opens_on_recto: true }]) fails :too_large_for_roman(1)
 }
 
+// What a designer is told about a book. The limit on memory keeps a fault from filling the machine.
+fn verdict(runs: [Run]) -> Text {
+  tasks.isolated(limits: tasks.Limits { memory: 256 << 20 }, () => {
+    book = assign(runs) catch refusal { return "{refusal}" }
+    "{book.size} pages"
+  })
+}
+
+test "a mistyped page count is refused, and doesn't stop the program" {
+  body = Run { ..chapter(each(9_780_306_406_157, Int.max_value())), restarts: true }
+  expect verdict([Run { pages: 12, style: :roman }, body])
+    == "the run at index 1 takes the book past 1000000 pages"
+}
+
 // Makes a folio, and returns whether that panicked. Nothing prints it, so only its type can object.
 fn panics(make: concurrent fn() -> Folio) -> Bool {
   sim.allow_panics(1)
