@@ -6,6 +6,7 @@ must be proved
 must only panic explicitly
 must terminate
 
+import cost
 import ./roman
 
 // Roman numerals are lowercase.
@@ -44,6 +45,12 @@ Refusal is Shown {
 // each one at an even index.
 pub fn assign(runs: [Run]) -> List<Folio> fails Refusal {
   claim never panics
+
+  // No count can exhaust the caller. Even a refusal stays within the budget for a million pages.
+  claim cost.steps() <= 3_000_000
+  claim cost.memory() <= 257_000_000
+  claim if succeeds { result.size <= 1_000_000 }
+
   claim succeeds == every index in 0..runs.size { can_number(runs, index) }
   claim if fails :no_pages(index) { is_first_at_fault(runs, index) and runs[index].pages < 1 }
   claim if fails :too_large_for_roman(index) {
