@@ -1,8 +1,5 @@
 # Notes
 
-## Open questions
-- **Is there a longest book?** The spec gives none, so an arabic run may have any number of pages. A count that's too large for memory stops the program and isn't refused, even if a later run is at fault. So a caller has to limit the total of counts that come from outside. Ten million pages take about 350 MB. Or `assign` could refuse a book above a limit, which the owner or the caller would choose.
-
 ## Rules that must always hold
 1. Any number from 1 to 3999 that I turn into a numeral reads back as the same number.
 2. Only a canonical numeral is accepted, so "iiii" or "vx" never sends a reader to some page.
@@ -11,6 +8,7 @@
 5. Numbers go up by exactly one from page to page, except where a run restarts at 1.
 6. A chapter that has to open on a recto does, and no blank is added that isn't needed for that.
 7. A refusal names the first run at fault and its reason, and gives no folios.
+8. No page count, however large, stops my program. A book is refused for its length only if it would have more than 1,000,000 physical pages, and no such book is ever accepted.
 
 ## Other rules
 - The book's first physical page is a recto, and is numbered 1 whether or not its run restarts.
@@ -22,5 +20,6 @@
 - No blank is added after the last run, so a book can have an odd number of pages.
 - A run of no pages is refused, even if it asks for nothing else.
 - A book is refused if a page would have to print a roman numeral above 3999. A blank prints nothing, so it may count as 4000.
+- Refusing a huge count takes no more time or memory than numbering the longest book.
 - Only lowercase numerals are canonical, so "XII" is rejected.
 - A numeral is parsed by itself, with no spaces or punctuation around it.

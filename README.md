@@ -24,7 +24,7 @@ demo/main.stet is a longer example, which follows cross-references to their page
 
 | Call | What it does |
 |-|-|
-| `folios.assign(runs)` | Returns a `Folio` for each physical page, starting with a recto. It fails with `:no_pages(index)` if a run has no pages, or `:too_large_for_roman(index)` if one would print a numeral above 3999. |
+| `folios.assign(runs)` | Returns a `Folio` for each physical page, starting with a recto. It fails with `:no_pages(index)` if a run has no pages, `:too_large_for_roman(index)` if one would print a numeral above 3999, or `:too_long(index)` if one would take the book past its limit. It names the first run at fault, and the first of those reasons that applies to it. |
 | `folio.printed()` | Returns the text on the page, which is empty for a blank verso. |
 | `roman.format(number)` | Returns the lowercase numeral of a number from 1 to 3999, or else none. |
 | `roman.parse(text)` | Returns the number of a canonical lowercase numeral, or else none. To accept "XII" too, pass `text.lower_ascii()`. |
@@ -35,8 +35,11 @@ Give each chapter or other section a `Run` of its own. It has a count of `pages`
 
 A `Folio` has its `number`, its `style`, the index of its `run`, and whether it `is_blank`.
 
+A book can have at most 1,000,000 physical pages, blanks included, however many runs or restarts it has. That limit is `folios.max_pages`. The run at fault is the first whose last page would lie past it, so if a blank tips the book over, that's the run that asked for the recto.
+
 ## What's proved
-These hold for every input, provided that memory doesn't run out. An arabic run has no limit, so one with more pages than memory holds stops the program, even if a later run would have been refused.
+These hold for every input, provided that the program has the memory that's given here.
+- Whatever the counts, and whether it accepts or refuses the book, `assign` holds at most 257 MB and takes at most three million steps, which is three for each page of the longest book. That's by Stet's models of memory and work.
 - `assign`, `printed`, `format` and `parse` never panic or loop forever.
 - Every number from 1 to 3999 has a numeral, which reads back as that number. No other number has one.
 - The parser accepts exactly the numerals that `format` writes, which are the canonical ones.
@@ -45,8 +48,9 @@ These hold for every input, provided that memory doesn't run out. An arabic run 
 - A blank prints nothing. Any other page prints its number in its style, and that text reads back as the number.
 - A run that asks for a recto opens on one. A blank is only ever the verso just before such a run, so there are never two in a row, or one at either end of the book.
 - If every run that restarts also asks for a recto, odd numbers are on rectos and even ones on versos.
-- A book is refused exactly when a run has no pages or would print a numeral above 3999. A run that's refused as too large would, in arabic, end on a page above 3999.
-- A refusal names the first run at fault, and gives that run's reason. The runs before it make a book that's accepted.
+- A book is refused exactly when a run has no pages, would print a numeral above 3999, or would end past the 1,000,000th physical page. So no longer book is accepted, and no other is refused for its length.
+- A run that's refused as too large would, in arabic, end on a page above 3999 or make the book too long.
+- A refusal names the first run at fault, and gives that run's first reason, in the order above. The runs before it make a book that's accepted.
 
 ## What's only tested
 - That the proofs' definitions of a book mean what a typesetter would. Generated books, and their refusals, are compared with a plain model that turns the pages one by one.

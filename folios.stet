@@ -9,6 +9,9 @@ must terminate
 import cost
 import ./roman
 
+// The most physical pages that a book can have, counting its blanks.
+pub const max_pages = 1_000_000
+
 // Roman numerals are lowercase.
 pub type Style = roman | arabic
 
@@ -28,8 +31,9 @@ pub data Run {
 pub data Folio { run: Size, style: Style, number: Int, is_blank: Bool = false }
   where number >= 1 and (is_blank or style == :arabic or number <= roman.largest)
 
-// Why a book can't be numbered. Each case holds the index of the first run that's at fault.
-pub type Refusal = no_pages(Size) | too_large_for_roman(Size)
+// Why a book can't be numbered. Each case holds the index of the first run that's at fault. If
+// that run has several reasons, it gets the one that comes first here.
+pub type Refusal = no_pages(Size) | too_large_for_roman(Size) | too_long(Size)
 
 Refusal is Shown {
   fn text(self) -> Text {
@@ -37,6 +41,7 @@ Refusal is Shown {
       :no_pages(run) => "the run at index {run} needs at least one page"
       :too_large_for_roman(run) =>
         "the run at index {run} needs a roman numeral above {roman.largest}"
+      :too_long(run) => "the run at index {run} takes the book past {max_pages} pages"
     }
   }
 }
@@ -54,7 +59,11 @@ pub fn assign(runs: [Run]) -> List<Folio> fails Refusal {
   claim succeeds == every index in 0..runs.size { can_number(runs, index) }
   claim if fails :no_pages(index) { is_first_at_fault(runs, index) and runs[index].pages < 1 }
   claim if fails :too_large_for_roman(index) {
-    is_first_at_fault(runs, index) and runs[index].pages >= 1 and runs[index].style == :roman
+    is_first_at_fault(runs, index) and runs[index].pages >= 1 and lacks_numeral(runs, index)
+  }
+
+  claim if fails :too_long(index) {
+    is_first_at_fault(runs, index) and runs[index].pages >= 1 and not lacks_numeral(runs, index)
   }
 
   claim if succeeds {
@@ -69,6 +78,9 @@ pub fn assign(runs: [Run]) -> List<Folio> fails Refusal {
 
   var folios = List<Folio>()
   for index, run in runs {
+    invariant folios.size <= max_pages
+    invariant cost.steps() <= 3 * folios.size
+    invariant cost.memory() <= 1024 + 256 * folios.size
     invariant every done in 0..index { can_number(runs, done) }
     invariant folios.size == page_count(runs[..index])
     invariant if folios.last() is some(last) {
@@ -99,6 +111,9 @@ pub fn assign(runs: [Run]) -> List<Folio> fails Refusal {
     if run.style == :roman and run.pages > roman.largest - counted {
       fail :too_large_for_roman(index)
     }
+
+    // The blank is already counted, so a run answers for the one that it asked for.
+    if run.pages > max_pages - folios.size { fail :too_long(index) }
 
     folios.append(List.filled_by(run.pages, page => Folio {
       run: index,
@@ -176,11 +191,17 @@ spec fn opened_run(folios: [Folio], runs: [Run], at: Int) -> Run? {
   if at > 0 and folios[at - 1].run == folio.run { none } else { runs.get(folio.run) }
 }
 
-// A run needs a page, and a roman one needs a numeral for its last page.
+// A run needs a page, and a numeral if it's roman. It has to end within the longest book.
 spec fn can_number(runs: [Run], index: Int) -> Bool {
   runs.get(index) is some(run)
     and run.pages >= 1
-    and (run.style == :arabic or last_number(runs[..index + 1]) <= 3999)
+    and not lacks_numeral(runs, index)
+    and page_count(runs[..index + 1]) <= 1_000_000
+}
+
+// The run at this index is roman, and would end on a page that has no numeral.
+spec fn lacks_numeral(runs: [Run], index: Int) -> Bool {
+  runs.get(index) is some(run) and run.style == :roman and last_number(runs[..index + 1]) > 3999
 }
 
 // The run at this index can't be numbered, and all those before it can.

@@ -91,6 +91,8 @@ test "a blank counts toward the roman limit of the pages after it" {
   expect assign([chapter(3997), Run { ..last, opens_on_recto: true }]) fails :too_large_for_roman(1)
 }
 
+fn arabic(pages: Int) -> Run { Run { pages, style: :arabic } }
+
 // What a designer is told about a book. The limit on memory keeps a fault from filling the machine.
 fn verdict(runs: [Run]) -> Text {
   tasks.isolated(limits: tasks.Limits { memory: 256 << 20 }, () => {
@@ -101,8 +103,41 @@ fn verdict(runs: [Run]) -> Text {
 
 test "a mistyped page count is refused, and doesn't stop the program" {
   body = Run { ..chapter(each(9_780_306_406_157, Int.max_value())), restarts: true }
-  expect verdict([Run { pages: 12, style: :roman }, body])
-    == "the run at index 1 takes the book past 1000000 pages"
+  runs = [Run { pages: 12, style: :roman }, body]
+  expect verdict(runs) == "the run at index 1 takes the book past 1000000 pages"
+  expect assign(runs) fails :too_long(1)
+}
+
+test "a book may have a million pages, counting its blanks, and no more" {
+  front = Run { pages: 3, style: :roman }
+  book = assign([front, Run { ..chapter(999_996), restarts: true }])
+  expect book.size == 1_000_000
+  expect book.size == max_pages
+  expect book.last()?.printed() == "999996"
+  expect assign([front, Run { ..chapter(999_997), restarts: true }]) fails :too_long(1)
+}
+
+test "if a blank tips the book over, the fault is with the run that asked for the recto" {
+  expect assign([arabic(999_999), arabic(1)]).last()?.printed() == "1000000"
+  expect assign([arabic(999_999), chapter(1)]) fails :too_long(1)
+}
+
+test "the limit on length is on the whole book, however often it restarts" {
+  volume = Run { ..arabic(400_000), restarts: true }
+  expect assign([volume, volume, volume]) fails :too_long(2)
+}
+
+test "the first run at fault is named, whatever its reason" {
+  expect assign([arabic(1_000_001), arabic(0)]) fails :too_long(0)
+  expect assign([arabic(0), arabic(1_000_001)]) fails :no_pages(0)
+}
+
+test "a run's lack of pages, or of a numeral, comes before the book's length" {
+  expect assign([arabic(1_000_000), chapter(0)]) fails :no_pages(1)
+
+  index = Run { pages: 4000, style: :roman, restarts: true }
+  expect assign([arabic(999_999), index]) fails :too_large_for_roman(1)
+  expect assign([arabic(999_999), Run { ..index, pages: 3999 }]) fails :too_long(1)
 }
 
 // Makes a folio, and returns whether that panicked. Nothing prints it, so only its type can object.
@@ -173,6 +208,8 @@ fn turn_pages(runs: [Run]) -> List<Folio> fails Refusal {
       book.push(Folio { run: index, style: run.style, number: counter })
       is_recto_next = not is_recto_next
     }
+
+    if book.size > 1_000_000 { fail :too_long(index) }
   }
 
   book
@@ -201,6 +238,20 @@ test "a book gets the same folios, or the same refusal, as from the model" (
   for size in 0..=runs.size {
     expect outcome(() => assign(runs[..size])) == outcome(() => turn_pages(runs[..size]))
   }
+}
+
+type Room = Int where 0 <= it <= 5
+
+test "a book near the longest gets the same folios, or the same refusal, as from the model" (
+  room: Room,
+  parts: [(Room, Style, Bool, Bool); 2],
+) {
+  var runs: List<Run> = [arabic(1_000_000 - room)]
+  for (pages, style, restarts, opens_on_recto) in parts {
+    runs.push(Run { pages, style, restarts, opens_on_recto })
+  }
+
+  expect outcome(() => assign(runs)) == outcome(() => turn_pages(runs))
 }
 
 type Outcome = numbered(List<Folio>) | refused(Refusal)

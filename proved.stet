@@ -33,16 +33,32 @@ pub proof fn no_paper_is_wasted(runs: [Run]) {
 
 // A refusal never sends a designer to the wrong run. The book is fine up to the run that it names.
 pub proof fn runs_before_a_refusal_are_accepted(runs: [Run]) {
-  claim if folios.assign(runs) fails :no_pages(index) | :too_large_for_roman(index) {
+  claim if folios.assign(runs) fails :no_pages(index)
+      | :too_large_for_roman(index)
+      | :too_long(index) {
     index < runs.size and folios.assign(runs[..index]) succeeds
   }
 }
 
-// No roman run is refused needlessly. In arabic, its last page would be numbered above 3999.
+// No roman run is refused needlessly. In arabic, its last page would be numbered above 3999,
+// unless it would lie past the end of the longest book.
 pub proof fn refused_roman_run_is_too_large(runs: [Run], in_arabic: [Run]) {
   claim if folios.assign(runs) fails :too_large_for_roman(index)
       and in_arabic == runs[..index] + [Run { ..runs[index], style: :arabic }] {
-    folios.assign(in_arabic) returns book and book.last() is some(last) and last.number > 3999
+    (folios.assign(in_arabic) returns book and book.last() is some(last) and last.number > 3999)
+      or (folios.assign(in_arabic) fails :too_long(at_fault) and at_fault == index)
+  }
+}
+
+// No book is refused needlessly for its length. The run that's named has more pages than there's
+// room for after the runs before it, or it just fills that room and needs a blank as well.
+pub proof fn refused_long_run_does_not_fit(runs: [Run]) {
+  claim if folios.assign(runs) fails :too_long(index) {
+    folios.assign(runs[..index]) returns book
+      and (book.size + runs[index].pages > 1_000_000
+        or (book.size + runs[index].pages == 1_000_000
+          and runs[index].opens_on_recto
+          and book.size % 2 == 1))
   }
 }
 
