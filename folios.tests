@@ -56,6 +56,23 @@ test "a refusal says what's wrong, and where" {
   expect "{Refusal.too_large_for_roman(0)}" == "the run at index 0 needs a roman numeral above 3999"
 }
 
+test "a designer is told of the roman run at fault, and not of an earlier one" {
+  expect verdict([Run { pages: 2, style: :roman }, arabic(3), Run { pages: 3997, style: :roman }])
+    == "the run at index 2 needs a roman numeral above 3999"
+}
+
+type FewRuns = Int where 0 <= it <= 200
+
+test "a refusal's words name the run at fault and its reason, wherever it is" (index: FewRuns) {
+  before = List.filled(index, arabic(1))
+  expect verdict(before + [arabic(0), arabic(0)])
+    == "the run at index {index} needs at least one page"
+  expect verdict(before + [Run { pages: 4000, style: :roman }, arabic(0)])
+    == "the run at index {index} needs a roman numeral above 3999"
+  expect verdict(before + [arabic(1_000_001), arabic(0)])
+    == "the run at index {index} takes the book past 1000000 pages"
+}
+
 fn chapter(pages: Int) -> Run { Run { pages, style: :arabic, opens_on_recto: true } }
 
 test "a blank verso is counted, but prints nothing" {
