@@ -51,11 +51,12 @@ These hold for every input, provided that the program has the memory that's give
 - A book is refused exactly when a run has no pages, would print a numeral above 3999, or would end past the 1,000,000th physical page. So no longer book is accepted, and no other is refused for its length.
 - A run that's refused as too large would, in arabic, end on a page above 3999 or make the book too long.
 - A refusal names the first run at fault, and gives that run's first reason, in the order above. The runs before it make a book that's accepted.
+- A refusal's words begin with "the run at index" and that run's index.
 
 ## What's only tested
 - That the proofs' definitions of a book mean what a typesetter would. Generated books, and their refusals, are compared with a plain model that turns the pages one by one.
 - That a `Run`'s two options are off unless you ask for them.
-- How a refusal is worded.
+- The rest of a refusal's words, which give its reason.
 - The example above. test/readme.sh adds the package to a new program, runs the example there, and compares what it prints with its comments.
 - That "XII" is accepted once it's lowered.
 - What the demo prints, and where its cross-references lead.

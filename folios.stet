@@ -37,6 +37,10 @@ pub type Refusal = no_pages(Size) | too_large_for_roman(Size) | too_long(Size)
 
 Refusal is Shown {
   fn text(self) -> Text {
+    // A designer only sees the words, so they have to name the run that's at fault.
+    claim self is :no_pages(run) | :too_large_for_roman(run) | :too_long(run)
+      and result.bytes.starts_with("the run at index ".bytes + signed_decimal(run) + " ".bytes)
+
     match self {
       :no_pages(run) => "the run at index {run} needs at least one page"
       :too_large_for_roman(run) =>
