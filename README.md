@@ -58,6 +58,7 @@ These hold for every input, provided that the program has the memory that's give
 - That a `Run`'s two options are off unless you ask for them.
 - The rest of a refusal's words, which give its reason.
 - The example above. test/readme.sh adds the package to a new program, runs the example there, and compares what it prints with its comments.
+- That a built program numbers the longest books, and refuses the largest count. test/longest.stet runs them. Measured by hand, a million pages take about 35 MB, and a refusal no more.
 - That "XII" is accepted once it's lowered.
 - What the demo prints, and where its cross-references lead.
 - That the proofs' definition of a canonical numeral is the usual one. All 3999 are compared with the schoolbook method.
