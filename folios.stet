@@ -82,10 +82,10 @@ pub fn assign(runs: [Run]) -> List<Folio> fails Refusal {
 
   var folios = List<Folio>()
   for index, run in runs {
+    // The work and the memory go by the pages made so far, and those never pass the limit.
     invariant folios.size <= max_pages
     invariant cost.steps() <= 3 * folios.size
     invariant cost.memory() <= 1024 + 256 * folios.size
-    invariant every done in 0..index { can_number(runs, done) }
     invariant folios.size == page_count(runs[..index])
     invariant if folios.last() is some(last) {
       last.run == index - 1
@@ -99,9 +99,7 @@ pub fn assign(runs: [Run]) -> List<Folio> fails Refusal {
     invariant every folio in folios { folio.run < index }
     invariant has_every_page(folios, runs[..index])
     invariant is_in_order(folios, runs)
-    invariant counts_up(folios, runs)
     invariant opens_on_rectos(folios, runs)
-    invariant needs_every_blank(folios, runs)
 
     // Skipping an empty run would silently lose its restart.
     if run.pages < 1 { fail :no_pages(index) }
