@@ -38,8 +38,7 @@ A `Folio` has its `number`, its `style`, the index of its `run`, and whether it 
 A book can have at most 1,000,000 physical pages, blanks included, however many runs or restarts it has. That limit is `folios.max_pages`. The run at fault is the first whose last page would lie past it, so if a blank tips the book over, that's the run that asked for the recto.
 
 ## What's proved
-These hold for every input, provided that the program has the memory that's given here.
-- Whatever the counts, and whether it accepts or refuses the book, `assign` holds at most 257 MB and takes at most three million steps, which is three for each page of the longest book. That's by Stet's models of memory and work.
+These hold for every input, provided that the program has the memory for the longest book.
 - `assign`, `printed`, `format` and `parse` never panic or loop forever.
 - Every number from 1 to 3999 has a numeral, which reads back as that number. No other number has one.
 - The parser accepts exactly the numerals that `format` writes, which are the canonical ones.
@@ -58,7 +57,8 @@ These hold for every input, provided that the program has the memory that's give
 - That a `Run`'s two options are off unless you ask for them.
 - The rest of a refusal's words, which give its reason.
 - The example above. test/readme.sh adds the package to a new program, runs the example there, and compares what it prints with its comments.
-- That a built program numbers the longest books, and refuses the largest count. test/longest.stet runs them. Measured by hand, a million pages take about 35 MB, and a refusal no more.
+- That refusing a huge count takes no more memory than numbering the longest book. Chosen and generated counts are run under a limit on memory. Time is only measured by hand: a million pages take about 35 MB and 10 to 30 ms, and a refusal no more.
+- That a built program numbers the longest books, and refuses the largest count. test/longest.stet runs them.
 - That "XII" is accepted once it's lowered.
 - What the demo prints, and where its cross-references lead.
 - That the proofs' definition of a canonical numeral is the usual one. All 3999 are compared with the schoolbook method.

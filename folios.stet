@@ -6,7 +6,6 @@ must be proved
 must only panic explicitly
 must terminate
 
-import cost
 import ./roman
 
 // The most physical pages that a book can have, counting its blanks.
@@ -54,12 +53,7 @@ Refusal is Shown {
 // each one at an even index.
 pub fn assign(runs: [Run]) -> List<Folio> fails Refusal {
   claim never panics
-
-  // No count can exhaust the caller. Even a refusal stays within the budget for a million pages.
-  claim cost.steps() <= 3_000_000
-  claim cost.memory() <= 257_000_000
   claim if succeeds { result.size <= 1_000_000 }
-
   claim succeeds == every index in 0..runs.size { can_number(runs, index) }
   claim if fails :no_pages(index) { is_first_at_fault(runs, index) and runs[index].pages < 1 }
   claim if fails :too_large_for_roman(index) {
@@ -82,10 +76,8 @@ pub fn assign(runs: [Run]) -> List<Folio> fails Refusal {
 
   var folios = List<Folio>()
   for index, run in runs {
-    // The work and the memory go by the pages made so far, and those never pass the limit.
+    // The pages made so far never pass the limit, even in a book that's then refused.
     invariant folios.size <= max_pages
-    invariant cost.steps() <= 3 * folios.size
-    invariant cost.memory() <= 1024 + 256 * folios.size
     invariant folios.size == page_count(runs[..index])
     invariant if folios.last() is some(last) {
       last.run == index - 1

@@ -110,9 +110,9 @@ test "a blank counts toward the roman limit of the pages after it" {
 
 fn arabic(pages: Int) -> Run { Run { pages, style: :arabic } }
 
-// What a designer is told about a book. The limit on memory keeps a fault from filling the machine.
+// What a designer is told about a book. It has just the memory that the longest book needs.
 fn verdict(runs: [Run]) -> Text {
-  tasks.isolated(limits: tasks.Limits { memory: 256 << 20 }, () => {
+  tasks.isolated(limits: tasks.Limits { memory: 64 << 20 }, () => {
     book = assign(runs) catch refusal { return "{refusal}" }
     "{book.size} pages"
   })
@@ -123,6 +123,28 @@ test "a mistyped page count is refused, and doesn't stop the program" {
   runs = [Run { pages: 12, style: :roman }, body]
   expect verdict(runs) == "the run at index 1 takes the book past 1000000 pages"
   expect assign(runs) fails :too_long(1)
+}
+
+test "no count takes more memory than the longest book" (parts: [(Int, Style, Bool, Bool); 3]) {
+  runs = parts.map(((pages, style, restarts, opens_on_recto)) => Run {
+    pages,
+    style,
+    restarts,
+    opens_on_recto,
+  })
+
+  for first in 0..runs.size { expect not verdict(runs[first..]).is_empty() }
+}
+
+test "a huge count is refused in the memory that numbers the longest book" {
+  expect verdict([arabic(1_000_000)]) == "1000000 pages"
+  huge = Run {
+    ..arabic(each(1_000_001, 3_000_000, Int.max_value())),
+    opens_on_recto: each(false, true),
+  }
+
+  expect verdict([arabic(each(1, 999_999, 1_000_000)), huge])
+    == "the run at index 1 takes the book past 1000000 pages"
 }
 
 test "a book may have a million pages, counting its blanks, and no more" {
