@@ -4,14 +4,18 @@
 1. Any number from 1 to 3999 that I turn into a numeral reads back as the same number.
 2. Only a canonical numeral is accepted, so "iiii" or "vx" never sends a reader to some page.
 3. Every physical page gets exactly one entry. None of my pages is lost, added or moved.
-4. A blank verso is counted, but nothing is printed on it. Every other page prints its number.
-5. Numbers go up by exactly one from page to page, except where a run restarts at 1.
-6. A chapter that has to open on a recto does, and no blank is added that isn't needed for that.
+4. Only blanks, blind pages and plates print nothing. Every other page prints its number. Blanks and blind pages are counted.
+5. Numbers go up by exactly one from each counted page to the next, across any plates, except where a run restarts at 1.
+6. Plates open on a recto, and so does a chapter that has to. No blank is added that isn't needed for that.
 7. A refusal names the first run at fault and its reason, and gives no folios.
-8. No page count, however large, stops my program. A book is refused for its length only if it would have more than 1,000,000 physical pages, and no such book is ever accepted.
+8. No page count, however large, stops my program. A book is refused for its length only if it would have more than 1,000,000 physical pages, plates included, and no such book is ever accepted.
+9. A plate has no number, and never passes for a numbered page.
+10. A page's citation always leads back to that page, or is called ambiguous with that page listed.
+11. A reference never leads to a blank, a plate or a page with another citation.
+12. Making pages blind, or putting plates in after a verso, changes no page's number or side in a book that's still accepted.
 
 ## Other rules
-- The book's first physical page is a recto, and is numbered 1 whether or not its run restarts.
+- The book's first physical page is a recto. Its first counted page is numbered 1, whether or not its run restarts.
 - A page's side goes by its place in the book, and not by whether its number is odd.
 - A change of style doesn't restart the count: iv is followed by 5.
 - A restart doesn't imply a recto, so a run that only restarts can put page 1 on a verso.
@@ -19,7 +23,11 @@
 - A blank carries on the count of the run before it: v is followed by a blank vi, and then by a restart's 1.
 - No blank is added after the last run, so a book can have an odd number of pages.
 - A run of no pages is refused, even if it asks for nothing else.
-- A book is refused if a page would have to print a roman numeral above 3999. A blank prints nothing, so it may count as 4000.
+- A run's reasons for refusal come in this order: no pages, an odd number of plates, plates that restart, the roman limit, length.
+- A book is refused if a page, printed or blind, would need a roman numeral above 3999. A blank has no citation, so it may count as 4000, and then no reference names it.
+- The style of a run of plates changes nothing, not even its own entries.
 - Refusing a huge count takes no more time or memory than numbering the longest book.
 - Only lowercase numerals are canonical, so "XII" is rejected.
-- A numeral is parsed by itself, with no spaces or punctuation around it.
+- A numeral is parsed by itself, with no spaces or punctuation around it. So is a reference.
+- Digits that don't begin with 0 are a folio however many there are, so a huge number is no such page.
+- A blank never makes a reference ambiguous. A reference is called blank only if no page has that citation.
