@@ -14,6 +14,12 @@ pub const max_pages = 1_000_000
 // Roman numerals are lowercase.
 pub type Style = roman | arabic
 
+// Which of a run's pages print their numbers.
+pub type RunKind =
+  | ordinary      // They all do.
+  | blind         // None does, though they're numbered as usual.
+  | blind_opener  // All but the first do.
+
 // Some consecutive pages that are numbered alike, such as a preface, a chapter or an appendix.
 pub data Run {
   pages: Int,
@@ -23,12 +29,19 @@ pub data Run {
   // Whether the first page has to be a right-hand one. If it would fall on a verso, a blank goes
   // there.
   opens_on_recto: Bool = false,
+  kind: RunKind = :ordinary,
 }
+
+// What a physical page is.
+pub type PageKind =
+  | printed  // It shows its number.
+  | blind    // It has a number, but doesn't show it.
+  | blank    // It's an empty verso, which is counted.
 
 // The entry for one physical page. `run` is the index of the run that it belongs to. A blank verso
 // belongs to the run before it, and has a number though it prints none.
-pub data Folio { run: Size, style: Style, number: Int, is_blank: Bool = false }
-  where number >= 1 and (is_blank or style == :arabic or number <= roman.largest)
+pub data Folio { run: Size, style: Style, number: Int, kind: PageKind = :printed }
+  where number >= 1 and (kind == :blank or style == :arabic or number <= roman.largest)
 
 // Why a book can't be numbered. Each case holds the index of the first run that's at fault. If
 // that run has several reasons, it gets the one that comes first here.
@@ -69,6 +82,7 @@ pub fn assign(runs: [Run]) -> List<Folio> fails Refusal {
   }
 
   claim if succeeds { is_in_order(result, runs) and counts_up(result, runs) }
+  claim if succeeds { has_right_kinds(result, runs) }
   claim if succeeds { (result.last()?.number else 0) == last_number(runs) }
   claim if succeeds {
     opens_on_rectos(result, runs) and needs_every_blank(result, runs)
@@ -81,7 +95,7 @@ pub fn assign(runs: [Run]) -> List<Folio> fails Refusal {
     invariant folios.size == page_count(runs[..index])
     invariant if folios.last() is some(last) {
       last.run == index - 1
-        and not last.is_blank
+        and last.kind != :blank
         and last.number == last_number(runs[..index])
         and last.number <= folios.size
     } else {
@@ -98,7 +112,7 @@ pub fn assign(runs: [Run]) -> List<Folio> fails Refusal {
 
     if run.opens_on_recto and folios.size % 2 == 1 {
       recto = folios[folios.size - 1]
-      folios.push(Folio { ..recto, number: recto.number + 1, is_blank: true })
+      folios.push(Folio { ..recto, number: recto.number + 1, kind: :blank })
     }
 
     counted = if run.restarts { 0 } else { folios.last()?.number else 0 }
@@ -113,23 +127,33 @@ pub fn assign(runs: [Run]) -> List<Folio> fails Refusal {
       run: index,
       style: run.style,
       number: counted + page + 1,
+      kind: page_kind(run.kind, page),
     }))
   }
 
   folios
 }
 
-// Returns what's printed on the page, such as "xii" or "12". That's empty for a blank verso.
+// Returns the kind of a run's page, where its first page is 0.
+table page_kind(run: RunKind, page: Int) -> PageKind {
+  :ordinary     | _ => :printed
+  :blind        | _ => :blind
+  :blind_opener | 0 => :blind
+  :blind_opener | _ => :printed
+}
+
+// Returns what's printed on the page, such as "xii" or "12". That's empty for a blank verso or a
+// blind page.
 pub fn Folio.printed(self) -> Text {
   claim never panics
-  claim result.is_empty() == @is_blank
-  claim @is_blank
+  claim result.is_empty() == (@kind != :printed)
+  claim @kind != :printed
     or result.bytes == match @style {
       :roman => roman.numeral(@number)
       :arabic => signed_decimal(@number)
     }
 
-  if @is_blank { return "" }
+  if @kind != :printed { return "" }
   match @style {
     :roman => roman.format(@number) else panic("a roman folio's number always has a numeral")
     :arabic => "{@number}"
@@ -141,7 +165,7 @@ pub fn Folio.printed(self) -> Text {
 // Each run has as many entries as it has pages, apart from blanks.
 spec fn has_every_page(folios: [Folio], runs: [Run]) -> Bool {
   every index, run in runs {
-    folios.count(folio => folio.run == index and not folio.is_blank) == run.pages
+    folios.count(folio => folio.run == index and folio.kind != :blank) == run.pages
   }
 }
 
@@ -160,6 +184,19 @@ spec fn counts_up(folios: [Folio], runs: [Run]) -> Bool {
   }
 }
 
+// A page is blind just if it's in a blind run, or is the first of a blind opener.
+spec fn has_right_kinds(folios: [Folio], runs: [Run]) -> Bool {
+  every at, folio in folios {
+    runs.get(folio.run) is some(run) and match folio.kind {
+      :printed => run.kind == :ordinary
+        or (run.kind == :blind_opener and opened_run(folios, runs, at) is none)
+      :blind => run.kind == :blind
+        or (run.kind == :blind_opener and opened_run(folios, runs, at) is not none)
+      :blank => true
+    }
+  }
+}
+
 // A run that has to open on a recto does.
 spec fn opens_on_rectos(folios: [Folio], runs: [Run]) -> Bool {
   every at in 0..folios.size {
@@ -170,7 +207,7 @@ spec fn opens_on_rectos(folios: [Folio], runs: [Run]) -> Bool {
 // A blank is always a verso, and faces the first page of a run that has to open on a recto.
 spec fn needs_every_blank(folios: [Folio], runs: [Run]) -> Bool {
   every at, folio in folios {
-    if folio.is_blank {
+    if folio.kind == :blank {
       at % 2 == 1
         and folios[at - 1].run == folio.run
         and opened_run(folios, runs, at + 1) is some(run)

@@ -82,7 +82,7 @@ test "a blank verso is counted, but prints nothing" {
 test "the blank before a restart belongs to the run before it" {
   runs = [Run { pages: 3, style: :roman }, Run { ..chapter(2), restarts: true }]
   expect printed(runs) == ["i", "ii", "iii", "", "1", "2"]
-  expect assign(runs)[3] == Folio { run: 0, style: :roman, number: 4, is_blank: true }
+  expect assign(runs)[3] == Folio { run: 0, style: :roman, number: 4, kind: :blank }
 }
 
 test "no blank is added before a run that's already on a recto, or at the end" {
@@ -110,6 +110,28 @@ test "a blank counts toward the roman limit of the pages after it" {
 
 fn arabic(pages: Int) -> Run { Run { pages, style: :arabic } }
 
+test "blind pages are numbered as usual, but print nothing" {
+  runs = [Run { pages: 3, style: :roman, kind: :blind }, Run { pages: 2, style: :roman }]
+  expect printed(runs) == ["", "", "", "iv", "v"]
+  expect assign(runs)[2] == Folio { run: 0, style: :roman, number: 3, kind: :blind }
+}
+
+test "a blind opener hides only its first page, wherever the count stands" {
+  opener = Run { ..chapter(3), kind: :blind_opener }
+  expect printed([opener, opener]) == ["", "2", "3", "", "", "6", "7"]
+}
+
+test "a blank after a blind page is still a blank" {
+  runs = [Run { ..arabic(1), kind: each(RunKind.blind, RunKind.blind_opener) }, chapter(1)]
+  expect assign(runs).map(folio => folio.kind) == [:blind, :blank, :printed]
+}
+
+test "blind pages keep to the roman limit" {
+  last = Run { pages: 1, style: :roman, kind: each(RunKind.blind, RunKind.blind_opener) }
+  expect assign([arabic(3998), last]).last()?.number == 3999
+  expect assign([arabic(3999), last]) fails :too_large_for_roman(1)
+}
+
 // What a designer is told about a book. It has just the memory that the longest book needs.
 fn verdict(runs: [Run]) -> Text {
   tasks.isolated(limits: tasks.Limits { memory: 64 << 20 }, () => {
@@ -125,14 +147,7 @@ test "a mistyped page count is refused, and doesn't stop the program" {
   expect assign(runs) fails :too_long(1)
 }
 
-test "no count takes more memory than the longest book" (parts: [(Int, Style, Bool, Bool); 3]) {
-  runs = parts.map(((pages, style, restarts, opens_on_recto)) => Run {
-    pages,
-    style,
-    restarts,
-    opens_on_recto,
-  })
-
+test "no count takes more memory than the longest book" (runs: [Run; 3]) {
   for first in 0..runs.size { expect not verdict(runs[first..]).is_empty() }
 }
 
@@ -189,23 +204,24 @@ fn panics(make: concurrent fn() -> Folio) -> Bool {
 test "a folio that's built by hand panics if its number is below 1" {
   style = each(Style.all)
   number = each(0, -1, Int.min_value())
-  is_blank = each(false, true)
-  expect panics(() => Folio { run: 0, style, number, is_blank })
+  kind = each(PageKind.all)
+  expect panics(() => Folio { run: 0, style, number, kind })
 }
 
-test "a folio that's built by hand panics if it would print a numeral above 3999" {
+test "a folio that's built by hand panics if it would need a numeral above 3999" {
   number = each(4000, 4001, Int.max_value())
-  expect panics(() => Folio { run: 0, style: :roman, number })
+  kind = each(PageKind.printed, PageKind.blind)
+  expect panics(() => Folio { run: 0, style: :roman, number, kind })
 }
 
 fn unblanked(take folio: Folio) -> Folio {
   var shown = folio
-  shown.is_blank = false
+  shown.kind = :printed
   shown
 }
 
 test "a folio panics if a change to a field would make it print a numeral above 3999" {
-  expect not panics(() => unblanked(Folio { run: 0, style: :roman, number: 3999, is_blank: true }))
+  expect not panics(() => unblanked(Folio { run: 0, style: :roman, number: 3999, kind: :blank }))
   blank = assign([Run { pages: 3999, style: :roman }, chapter(1)])[3999]
   expect panics(() => unblanked(blank))
 }
@@ -219,7 +235,7 @@ test "any other folio can be built by hand, and printed" {
     == "9223372036854775807"
 
   number = each(1, 4000, Int.max_value())
-  expect Folio { run: 0, style: each(Style.all), number, is_blank: true }.printed() == ""
+  expect Folio { run: 0, style: each(Style.all), number, kind: :blank }.printed() == ""
 }
 
 // A plain model, which turns the pages one at a time as a typesetter would.
@@ -234,17 +250,20 @@ fn turn_pages(runs: [Run]) -> List<Folio> fails Refusal {
         run: index - 1,
         style: runs[index - 1].style,
         number: counter,
-        is_blank: true,
+        kind: :blank,
       })
 
       is_recto_next = not is_recto_next
     }
 
     if run.restarts { counter = 0 }
+    var is_hidden = run.kind != :ordinary
     for _ in 0..run.pages {
       counter += 1
       if run.style == :roman and counter > 3999 { fail :too_large_for_roman(index) }
-      book.push(Folio { run: index, style: run.style, number: counter })
+      kind: PageKind = if is_hidden { :blind } else { :printed }
+      book.push(Folio { run: index, style: run.style, number: counter, kind })
+      if run.kind == :blind_opener { is_hidden = false }
       is_recto_next = not is_recto_next
     }
 
@@ -265,13 +284,14 @@ table Length     | pages: Int {
 }
 
 test "a book gets the same folios, or the same refusal, as from the model" (
-  parts: [(Length, Style, Bool, Bool); 6],
+  parts: [(Length, Style, Bool, Bool, RunKind); 6],
 ) {
-  runs = parts.map(((length, style, restarts, opens_on_recto)) => Run {
+  runs = parts.map(((length, style, restarts, opens_on_recto, kind)) => Run {
     pages: length.pages,
     style,
     restarts,
     opens_on_recto,
+    kind,
   })
 
   for size in 0..=runs.size {
@@ -283,11 +303,11 @@ type Room = Int where 0 <= it <= 5
 
 test "a book near the longest gets the same folios, or the same refusal, as from the model" (
   room: Room,
-  parts: [(Room, Style, Bool, Bool); 2],
+  parts: [(Room, Style, Bool, Bool, RunKind); 2],
 ) {
   var runs: List<Run> = [arabic(1_000_000 - room)]
-  for (pages, style, restarts, opens_on_recto) in parts {
-    runs.push(Run { pages, style, restarts, opens_on_recto })
+  for (pages, style, restarts, opens_on_recto, kind) in parts {
+    runs.push(Run { pages, style, restarts, opens_on_recto, kind })
   }
 
   expect outcome(() => assign(runs)) == outcome(() => turn_pages(runs))

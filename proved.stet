@@ -8,7 +8,7 @@ import ./roman
 
 // A reader who parses a printed folio gets the number of that page.
 pub proof fn printed_folio_reads_back(folio: Folio) {
-  require not folio.is_blank
+  require folio.kind == :printed
 
   claim if folio.style == :roman { roman.parse(folio.printed()) == folio.number }
   claim if folio.style == :arabic { folio.printed().to_int() == folio.number }
@@ -26,7 +26,7 @@ pub proof fn no_number_repeats(runs: [Run], first: Int, second: Int) {
 pub proof fn no_paper_is_wasted(runs: [Run]) {
   claim if folios.assign(runs) returns book {
     every at, folio in book {
-      if folio.is_blank { 0 < at < book.size - 1 and not book[at + 1].is_blank }
+      if folio.kind == :blank { 0 < at < book.size - 1 and book[at + 1].kind != :blank }
     }
   }
 }

@@ -17,7 +17,7 @@ const sections: List<Section> = [
 ]
 
 fn label(folio: Folio) -> Text {
-  if folio.is_blank { "(blank)" } else { folio.printed() }
+  if folio.kind == :blank { "(blank)" } else { folio.printed() }
 }
 
 fn follow(reference: Str, book: [Folio]) -> Text {
