@@ -14,11 +14,12 @@ pub const max_pages = 1_000_000
 // Roman numerals are lowercase.
 pub type Style = roman | arabic
 
-// Which of a run's pages print their numbers.
+// How a run's pages are counted and printed.
 pub type RunKind =
-  | ordinary      // They all do.
-  | blind         // None does, though they're numbered as usual.
-  | blind_opener  // All but the first do.
+  | ordinary  // Each page prints its number.
+  | blind  // The pages are numbered as usual, but print nothing.
+  | blind_opener  // The first page is blind, and the rest print.
+  | plates  // Whole leaves that aren't counted. They open on a recto, and their style is ignored.
 
 // Some consecutive pages that are numbered alike, such as a preface, a chapter or an appendix.
 pub data Run {
@@ -37,24 +38,51 @@ pub type PageKind =
   | printed  // It shows its number.
   | blind    // It has a number, but doesn't show it.
   | blank    // It's an empty verso, which is counted.
+  | plate    // It isn't counted, and has no number.
+
+pub type PageNumber = Int where it >= 1
 
 // The entry for one physical page. `run` is the index of the run that it belongs to. A blank verso
-// belongs to the run before it, and has a number though it prints none.
-pub data Folio { run: Size, style: Style, number: Int, kind: PageKind = :printed }
-  where number >= 1 and (kind == :blank or style == :arabic or number <= roman.largest)
+// belongs to the run before it, and has a number though it prints none. A plate has neither a
+// style nor a number, so it can't pass for a numbered page.
+pub data Folio {
+  run: Size,
+  number: PageNumber?,
+  // The two small fields are side by side, which keeps an entry to 32 bytes.
+  style: Style?,
+  kind: PageKind = :printed,
+}
+  where if number is some(counted) {
+    kind != :plate
+      and style is not none
+      and (kind == :blank or style == :arabic or counted <= roman.largest)
+  } else {
+    kind == :plate and style is none
+  }
 
 // Why a book can't be numbered. Each case holds the index of the first run that's at fault. If
 // that run has several reasons, it gets the one that comes first here.
-pub type Refusal = no_pages(Size) | too_large_for_roman(Size) | too_long(Size)
+pub type Refusal =
+  | no_pages(Size)
+  | odd_plates(Size)
+  | restarting_plates(Size)
+  | too_large_for_roman(Size)
+  | too_long(Size)
 
 Refusal is Shown {
   fn text(self) -> Text {
     // A designer only sees the words, so they have to name the run that's at fault.
-    claim self is :no_pages(run) | :too_large_for_roman(run) | :too_long(run)
+    claim self is :no_pages(run)
+        | :odd_plates(run)
+        | :restarting_plates(run)
+        | :too_large_for_roman(run)
+        | :too_long(run)
       and result.bytes.starts_with("the run at index ".bytes + signed_decimal(run) + " ".bytes)
 
     match self {
       :no_pages(run) => "the run at index {run} needs at least one page"
+      :odd_plates(run) => "the run at index {run} needs an even number of pages for its plates"
+      :restarting_plates(run) => "the run at index {run} has plates, which can't restart"
       :too_large_for_roman(run) =>
         "the run at index {run} needs a roman numeral above {roman.largest}"
       :too_long(run) => "the run at index {run} takes the book past {max_pages} pages"
@@ -69,12 +97,25 @@ pub fn assign(runs: [Run]) -> List<Folio> fails Refusal {
   claim if succeeds { result.size <= 1_000_000 }
   claim succeeds == every index in 0..runs.size { can_number(runs, index) }
   claim if fails :no_pages(index) { is_first_at_fault(runs, index) and runs[index].pages < 1 }
+  claim if fails :odd_plates(index) {
+    is_first_at_fault(runs, index) and runs[index].pages >= 1 and has_odd_plates(runs[index])
+  }
+
+  claim if fails :restarting_plates(index) {
+    is_first_at_fault(runs, index)
+      and runs[index].pages >= 1
+      and not has_odd_plates(runs[index])
+      and restarts_plates(runs[index])
+  }
+
   claim if fails :too_large_for_roman(index) {
-    is_first_at_fault(runs, index) and runs[index].pages >= 1 and lacks_numeral(runs, index)
+    is_first_at_fault(runs, index) and is_well_formed(runs[index]) and lacks_numeral(runs, index)
   }
 
   claim if fails :too_long(index) {
-    is_first_at_fault(runs, index) and runs[index].pages >= 1 and not lacks_numeral(runs, index)
+    is_first_at_fault(runs, index)
+      and is_well_formed(runs[index])
+      and not lacks_numeral(runs, index)
   }
 
   claim if succeeds {
@@ -83,21 +124,22 @@ pub fn assign(runs: [Run]) -> List<Folio> fails Refusal {
 
   claim if succeeds { is_in_order(result, runs) and counts_up(result, runs) }
   claim if succeeds { has_right_kinds(result, runs) }
-  claim if succeeds { (result.last()?.number else 0) == last_number(runs) }
+  claim if succeeds { last_counted(result) == last_number(runs) }
   claim if succeeds {
     opens_on_rectos(result, runs) and needs_every_blank(result, runs)
   }
 
-  var folios = List<Folio>()
+  var folios = List<Folio>(), counted = 0
   for index, run in runs {
     // The pages made so far never pass the limit, even in a book that's then refused.
     invariant folios.size <= max_pages
     invariant folios.size == page_count(runs[..index])
+    invariant 0 <= counted <= folios.size
+    invariant counted == last_number(runs[..index]) and counted == last_counted(folios)
     invariant if folios.last() is some(last) {
       last.run == index - 1
         and last.kind != :blank
-        and last.number == last_number(runs[..index])
-        and last.number <= folios.size
+        and if last.kind == :plate { folios.size % 2 == 0 }
     } else {
       index == 0
     }
@@ -110,13 +152,19 @@ pub fn assign(runs: [Run]) -> List<Folio> fails Refusal {
     // Skipping an empty run would silently lose its restart.
     if run.pages < 1 { fail :no_pages(index) }
 
-    if run.opens_on_recto and folios.size % 2 == 1 {
+    is_plates = run.kind == :plates
+    if is_plates and run.pages % 2 == 1 { fail :odd_plates(index) }
+    if is_plates and run.restarts { fail :restarting_plates(index) }
+
+    // Plates end on a verso, so the page before a blank is never one of them.
+    if (run.opens_on_recto or is_plates) and folios.size % 2 == 1 {
+      counted += 1
       recto = folios[folios.size - 1]
-      folios.push(Folio { ..recto, number: recto.number + 1, kind: :blank })
+      folios.push(Folio { ..recto, number: counted, kind: :blank })
     }
 
-    counted = if run.restarts { 0 } else { folios.last()?.number else 0 }
-    if run.style == :roman and run.pages > roman.largest - counted {
+    if run.restarts { counted = 0 }
+    if not is_plates and run.style == :roman and run.pages > roman.largest - counted {
       fail :too_large_for_roman(index)
     }
 
@@ -125,10 +173,12 @@ pub fn assign(runs: [Run]) -> List<Folio> fails Refusal {
 
     folios.append(List.filled_by(run.pages, page => Folio {
       run: index,
-      style: run.style,
-      number: counted + page + 1,
+      style: if is_plates { none } else { run.style },
+      number: if is_plates { none } else { counted + page + 1 },
       kind: page_kind(run.kind, page),
     }))
+
+    if not is_plates { counted += run.pages }
   }
 
   folios
@@ -140,27 +190,33 @@ table page_kind(run: RunKind, page: Int) -> PageKind {
   :blind        | _ => :blind
   :blind_opener | 0 => :blind
   :blind_opener | _ => :printed
+  :plates       | _ => :plate
 }
 
-// Returns what's printed on the page, such as "xii" or "12". That's empty for a blank verso or a
-// blind page.
+// Returns what's printed on the page, such as "xii" or "12". That's empty for a blank verso, a
+// blind page or a plate.
 pub fn Folio.printed(self) -> Text {
   claim never panics
   claim result.is_empty() == (@kind != :printed)
-  claim @kind != :printed
-    or result.bytes == match @style {
-      :roman => roman.numeral(@number)
-      :arabic => signed_decimal(@number)
-    }
+  claim if @kind == :printed { is_number_of(self, result.bytes) }
 
   if @kind != :printed { return "" }
-  match @style {
-    :roman => roman.format(@number) else panic("a roman folio's number always has a numeral")
-    :arabic => "{@number}"
+  number = @number else panic("only a plate has no number")
+  match @style else panic("only a plate has no style") {
+    :roman => roman.format(number) else panic("a roman folio's number always has a numeral")
+    :arabic => "{number}"
   }
 }
 
 // The claims above are written in terms of these definitions, which are never compiled.
+
+// The text is this entry's number, written in its style.
+spec fn is_number_of(folio: Folio, text: [u8]) -> Bool {
+  folio.number is some(number) and folio.style is some(style) and match style {
+    :roman => number <= 3999 and text == roman.numeral(number)
+    :arabic => text == signed_decimal(number)
+  }
+}
 
 // Each run has as many entries as it has pages, apart from blanks.
 spec fn has_every_page(folios: [Folio], runs: [Run]) -> Bool {
@@ -169,22 +225,33 @@ spec fn has_every_page(folios: [Folio], runs: [Run]) -> Bool {
   }
 }
 
-// Each entry has the style of its run, and the runs come in the order that they were given.
+// Each entry but a plate has the style of its run, and the runs come in the order that they were
+// given.
 spec fn is_in_order(folios: [Folio], runs: [Run]) -> Bool {
   (every folio in folios {
-    folio.run < runs.size and folio.style == runs[folio.run].style
+    folio.run < runs.size and (folio.kind == :plate or folio.style == runs[folio.run].style)
   }) and every at in 1..folios.size { folios[at - 1].run <= folios[at].run }
 }
 
-// The book's first page is 1, and so is that of a run that restarts. Any other adds exactly one.
+// The book's first counted page is 1, and so is that of a run that restarts. Any other adds exactly
+// one to the counted page before it.
 spec fn counts_up(folios: [Folio], runs: [Run]) -> Bool {
   every at, folio in folios {
-    starts_over = at == 0 or (opened_run(folios, runs, at) is some(run) and run.restarts)
-    folio.number == if starts_over { 1 } else { folios[at - 1].number + 1 }
+    starts_over = opened_run(folios, runs, at) is some(run) and run.restarts
+    if folio.number is some(number) {
+      number == if starts_over { 1 } else { last_counted(folios[..at]) + 1 }
+    }
   }
 }
 
-// A page is blind just if it's in a blind run, or is the first of a blind opener.
+// The number of the last of these entries that has one, or else 0.
+spec fn last_counted(folios: [Folio]) -> Int {
+  last = folios.last() else return 0
+  last.number else last_counted(folios[..folios.size - 1])
+}
+
+// A page is blind just if it's in a blind run, or is the first of a blind opener. A run of
+// plates has nothing but plates, and no other run has any.
 spec fn has_right_kinds(folios: [Folio], runs: [Run]) -> Bool {
   every at, folio in folios {
     runs.get(folio.run) is some(run) and match folio.kind {
@@ -192,7 +259,8 @@ spec fn has_right_kinds(folios: [Folio], runs: [Run]) -> Bool {
         or (run.kind == :blind_opener and opened_run(folios, runs, at) is none)
       :blind => run.kind == :blind
         or (run.kind == :blind_opener and opened_run(folios, runs, at) is not none)
-      :blank => true
+      :blank => run.kind != :plates
+      :plate => run.kind == :plates
     }
   }
 }
@@ -200,7 +268,7 @@ spec fn has_right_kinds(folios: [Folio], runs: [Run]) -> Bool {
 // A run that has to open on a recto does.
 spec fn opens_on_rectos(folios: [Folio], runs: [Run]) -> Bool {
   every at in 0..folios.size {
-    if opened_run(folios, runs, at) is some(run) and run.opens_on_recto { at % 2 == 0 }
+    if opened_run(folios, runs, at) is some(run) and needs_recto(run) { at % 2 == 0 }
   }
 }
 
@@ -211,7 +279,7 @@ spec fn needs_every_blank(folios: [Folio], runs: [Run]) -> Bool {
       at % 2 == 1
         and folios[at - 1].run == folio.run
         and opened_run(folios, runs, at + 1) is some(run)
-        and run.opens_on_recto
+        and needs_recto(run)
     }
   }
 }
@@ -222,17 +290,29 @@ spec fn opened_run(folios: [Folio], runs: [Run], at: Int) -> Run? {
   if at > 0 and folios[at - 1].run == folio.run { none } else { runs.get(folio.run) }
 }
 
-// A run needs a page, and a numeral if it's roman. It has to end within the longest book.
+// A run has to be well formed, and needs a numeral if it's roman. It has to end within the longest
+// book.
 spec fn can_number(runs: [Run], index: Int) -> Bool {
   runs.get(index) is some(run)
-    and run.pages >= 1
+    and is_well_formed(run)
     and not lacks_numeral(runs, index)
     and page_count(runs[..index + 1]) <= 1_000_000
 }
 
-// The run at this index is roman, and would end on a page that has no numeral.
+// Nothing is wrong with the run by itself.
+spec fn is_well_formed(run: Run) -> Bool {
+  run.pages >= 1 and not has_odd_plates(run) and not restarts_plates(run)
+}
+
+spec fn has_odd_plates(run: Run) -> Bool { run.kind == :plates and run.pages % 2 != 0 }
+spec fn restarts_plates(run: Run) -> Bool { run.kind == :plates and run.restarts }
+
+// The run at this index is numbered in roman, and would end on a page that has no numeral.
 spec fn lacks_numeral(runs: [Run], index: Int) -> Bool {
-  runs.get(index) is some(run) and run.style == :roman and last_number(runs[..index + 1]) > 3999
+  runs.get(index) is some(run)
+    and run.kind != :plates
+    and run.style == :roman
+    and last_number(runs[..index + 1]) > 3999
 }
 
 // The run at this index can't be numbered, and all those before it can.
@@ -249,14 +329,17 @@ spec fn page_count(runs: [Run]) -> Int {
   before + blanks_before(last, before) + last.pages
 }
 
-// The number of such a book's last page.
+// The number of such a book's last counted page.
 spec fn last_number(runs: [Run]) -> Int {
   last = runs.last() else return 0
   if last.restarts { return last.pages }
   earlier = runs[..runs.size - 1]
-  last_number(earlier) + blanks_before(last, page_count(earlier)) + last.pages
+  before = last_number(earlier) + blanks_before(last, page_count(earlier))
+  if last.kind == :plates { before } else { before + last.pages }
 }
 
 spec fn blanks_before(run: Run, pages_before: Int) -> Int {
-  if run.opens_on_recto { pages_before % 2 } else { 0 }
+  if needs_recto(run) { pages_before % 2 } else { 0 }
 }
+
+spec fn needs_recto(run: Run) -> Bool { run.opens_on_recto or run.kind == :plates }

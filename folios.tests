@@ -67,6 +67,10 @@ test "a refusal's words name the run at fault and its reason, wherever it is" (i
   before = List.filled(index, arabic(1))
   expect verdict(before + [arabic(0), arabic(0)])
     == "the run at index {index} needs at least one page"
+  expect verdict(before + [plates(1), arabic(0)])
+    == "the run at index {index} needs an even number of pages for its plates"
+  expect verdict(before + [Run { ..plates(2), restarts: true }, arabic(0)])
+    == "the run at index {index} has plates, which can't restart"
   expect verdict(before + [Run { pages: 4000, style: :roman }, arabic(0)])
     == "the run at index {index} needs a roman numeral above 3999"
   expect verdict(before + [arabic(1_000_001), arabic(0)])
@@ -132,6 +136,74 @@ test "blind pages keep to the roman limit" {
   expect assign([arabic(3999), last]) fails :too_large_for_roman(1)
 }
 
+fn plates(pages: Int) -> Run { Run { pages, style: :arabic, kind: :plates } }
+fn plate(run: Size) -> Folio { Folio { run, style: none, number: none, kind: :plate } }
+
+// The book of the ticket's first three cases.
+const real_book: List<Run> = [
+  Run { pages: 4, style: :roman, kind: :blind },
+  Run { pages: 3, style: :roman, kind: :blind_opener, opens_on_recto: true },
+  Run { pages: 3, style: :arabic, kind: :blind_opener, restarts: true, opens_on_recto: true },
+  plates(4),
+  arabic(2),
+]
+
+test "a book has blind pages, blanks and plates, and each entry says which it is" {
+  expect assign(real_book) == [
+    Folio { run: 0, style: :roman, number: 1, kind: :blind },
+    Folio { run: 0, style: :roman, number: 2, kind: :blind },
+    Folio { run: 0, style: :roman, number: 3, kind: :blind },
+    Folio { run: 0, style: :roman, number: 4, kind: :blind },
+    Folio { run: 1, style: :roman, number: 5, kind: :blind },
+    Folio { run: 1, style: :roman, number: 6 },
+    Folio { run: 1, style: :roman, number: 7 },
+    Folio { run: 1, style: :roman, number: 8, kind: :blank },
+    Folio { run: 2, style: :arabic, number: 1, kind: :blind },
+    Folio { run: 2, style: :arabic, number: 2 },
+    Folio { run: 2, style: :arabic, number: 3 },
+    Folio { run: 2, style: :arabic, number: 4, kind: :blank },
+    plate(3),
+    plate(3),
+    plate(3),
+    plate(3),
+    Folio { run: 4, style: :arabic, number: 5 },
+    Folio { run: 4, style: :arabic, number: 6 },
+  ]
+
+  expect printed(real_book).join("|") == "|||||vi|vii|||2|3||||||5|6"
+}
+
+test "the count carries on across plates" {
+  expect printed([arabic(128), plates(16), arabic(1)])[144] == "129"
+  expect printed([arabic(1), plates(2), plates(2), chapter(1)]) == ["1", "", "", "", "", "", "3"]
+}
+
+test "a book that begins with plates counts from 1 after them, whatever their options" {
+  first = Run { ..plates(2), style: each(Style.all), opens_on_recto: each(false, true) }
+  expect assign([first]) == [plate(0), plate(0)]
+  expect printed([first, Run { pages: 2, style: :roman }]) == ["", "", "i", "ii"]
+}
+
+test "plates are refused if they have no pages, then if they're odd, then if they restart" {
+  restarts = each(false, true)
+  expect verdict([arabic(2), Run { ..plates(each(-1, 0)), restarts }])
+    == "the run at index 1 needs at least one page"
+  expect verdict([arabic(2), Run { ..plates(3), restarts }])
+    == "the run at index 1 needs an even number of pages for its plates"
+  expect verdict([arabic(2), Run { ..plates(2), restarts: true }])
+    == "the run at index 1 has plates, which can't restart"
+}
+
+test "plates need no numeral, but a blind page after them does" {
+  front = Run { pages: 3998, style: :roman }
+  inset = Run { ..plates(4000), style: :roman }
+  pages = printed([front, inset, Run { pages: 1, style: :roman }])
+  expect pages.size == 7999
+  expect pages.last() == "mmmcmxcix"
+  expect verdict([front, inset, Run { pages: 2, style: :roman, kind: :blind }])
+    == "the run at index 2 needs a roman numeral above 3999"
+}
+
 // What a designer is told about a book. It has just the memory that the longest book needs.
 fn verdict(runs: [Run]) -> Text {
   tasks.isolated(limits: tasks.Limits { memory: 64 << 20 }, () => {
@@ -176,6 +248,22 @@ test "if a blank tips the book over, the fault is with the run that asked for th
   expect assign([arabic(999_999), chapter(1)]) fails :too_long(1)
 }
 
+test "plates, and the blank that they need, count toward the million pages" {
+  book = assign([arabic(999_997), plates(2)])
+  expect book.size == 1_000_000
+  expect book[999_997..]
+    == [Folio { run: 0, style: :arabic, number: 999_998, kind: :blank }, plate(1), plate(1)]
+  expect verdict([arabic(999_999), plates(2)])
+    == "the run at index 1 takes the book past 1000000 pages"
+}
+
+test "a huge count of plates is refused for its length only if nothing else is wrong" {
+  huge = plates(Int.max_value() - 1)
+  expect assign([arabic(1), plates(Int.max_value())]) fails :odd_plates(1)
+  expect assign([arabic(1), Run { ..huge, restarts: true }]) fails :restarting_plates(1)
+  expect assign([arabic(1), Run { ..huge, style: each(Style.all) }]) fails :too_long(1)
+}
+
 test "the limit on length is on the whole book, however often it restarts" {
   volume = Run { ..arabic(400_000), restarts: true }
   expect assign([volume, volume, volume]) fails :too_long(2)
@@ -214,6 +302,19 @@ test "a folio that's built by hand panics if it would need a numeral above 3999"
   expect panics(() => Folio { run: 0, style: :roman, number, kind })
 }
 
+test "a folio that's built by hand has a number and a style just if it isn't a plate" {
+  kind = each(PageKind.all)
+  style: Style? = each(none, some(Style.arabic))
+  number: Int? = each(none, some(1))
+  is_valid = if kind == :plate {
+    style is none and number is none
+  } else {
+    style is not none and number is not none
+  }
+
+  expect panics(() => Folio { run: 0, style, number, kind }) == not is_valid
+}
+
 fn unblanked(take folio: Folio) -> Folio {
   var shown = folio
   shown.kind = :printed
@@ -244,7 +345,12 @@ fn turn_pages(runs: [Run]) -> List<Folio> fails Refusal {
   for index, run in runs {
     if run.pages <= 0 { fail :no_pages(index) }
 
-    while run.opens_on_recto and not is_recto_next {
+    if run.kind == :plates {
+      if run.pages / 2 * 2 != run.pages { fail :odd_plates(index) }
+      if run.restarts { fail :restarting_plates(index) }
+    }
+
+    while (run.opens_on_recto or run.kind == :plates) and not is_recto_next {
       counter += 1
       book.push(Folio {
         run: index - 1,
@@ -259,12 +365,17 @@ fn turn_pages(runs: [Run]) -> List<Folio> fails Refusal {
     if run.restarts { counter = 0 }
     var is_hidden = run.kind != :ordinary
     for _ in 0..run.pages {
+      is_recto_next = not is_recto_next
+      if run.kind == :plates {
+        book.push(plate(index))
+        continue
+      }
+
       counter += 1
       if run.style == :roman and counter > 3999 { fail :too_large_for_roman(index) }
       kind: PageKind = if is_hidden { :blind } else { :printed }
       book.push(Folio { run: index, style: run.style, number: counter, kind })
       if run.kind == :blind_opener { is_hidden = false }
-      is_recto_next = not is_recto_next
     }
 
     if book.size > 1_000_000 { fail :too_long(index) }
@@ -297,6 +408,25 @@ test "a book gets the same folios, or the same refusal, as from the model" (
   for size in 0..=runs.size {
     expect outcome(() => assign(runs[..size])) == outcome(() => turn_pages(runs[..size]))
   }
+}
+
+// A short run that's never refused, so that a book of them has many plates, blanks and restarts.
+data Part { length: FewPages, style: Style, restarts: Bool, opens_on_recto: Bool, kind: RunKind }
+type FewPages = Int where 1 <= it <= 4
+
+fn Part.run(self) -> Run {
+  Run {
+    pages: if @kind == :plates { @length * 2 } else { @length },
+    style: @style,
+    restarts: @restarts and @kind != :plates,
+    opens_on_recto: @opens_on_recto,
+    kind: @kind,
+  }
+}
+
+test "a book of short runs gets the same folios as from the model" (parts: [Part; 8]) {
+  runs = parts.map(part => part.run())
+  expect assign(runs) == turn_pages(runs)
 }
 
 type Room = Int where 0 <= it <= 5

@@ -16,9 +16,11 @@ pub proof fn printed_folio_reads_back(folio: Folio) {
 
 // Unless a later run restarts, no number comes twice, so a cross-reference can't mean two pages.
 pub proof fn no_number_repeats(runs: [Run], first: Int, second: Int) {
-  claim if folios.assign(runs) returns book and 0 <= first < second < book.size {
-    book[first].number < book[second].number
-      or any index in book[first].run + 1..=book[second].run { runs[index].restarts }
+  claim if folios.assign(runs) returns book
+      and 0 <= first < second < book.size
+      and book[first].number is some(earlier)
+      and book[second].number is some(later) {
+    earlier < later or any index in book[first].run + 1..=book[second].run { runs[index].restarts }
   }
 }
 
@@ -34,6 +36,8 @@ pub proof fn no_paper_is_wasted(runs: [Run]) {
 // A refusal never sends a designer to the wrong run. The book is fine up to the run that it names.
 pub proof fn runs_before_a_refusal_are_accepted(runs: [Run]) {
   claim if folios.assign(runs) fails :no_pages(index)
+      | :odd_plates(index)
+      | :restarting_plates(index)
       | :too_large_for_roman(index)
       | :too_long(index) {
     index < runs.size and folios.assign(runs[..index]) succeeds
@@ -45,7 +49,7 @@ pub proof fn runs_before_a_refusal_are_accepted(runs: [Run]) {
 pub proof fn refused_roman_run_is_too_large(runs: [Run], in_arabic: [Run]) {
   claim if folios.assign(runs) fails :too_large_for_roman(index)
       and in_arabic == runs[..index] + [Run { ..runs[index], style: :arabic }] {
-    (folios.assign(in_arabic) returns book and book.last() is some(last) and last.number > 3999)
+    (folios.assign(in_arabic) returns book and book.last()?.number is some(last) and last > 3999)
       or (folios.assign(in_arabic) fails :too_long(at_fault) and at_fault == index)
   }
 }
@@ -57,7 +61,7 @@ pub proof fn refused_long_run_does_not_fit(runs: [Run]) {
     folios.assign(runs[..index]) returns book
       and (book.size + runs[index].pages > 1_000_000
         or (book.size + runs[index].pages == 1_000_000
-          and runs[index].opens_on_recto
+          and (runs[index].opens_on_recto or runs[index].kind == :plates)
           and book.size % 2 == 1))
   }
 }
@@ -68,7 +72,9 @@ pub proof fn odd_numbers_are_on_rectos(runs: [Run], at: Int) {
     if run.restarts { run.opens_on_recto }
   }
 
-  claim if folios.assign(runs) returns book and 0 <= at < book.size {
-    (book[at].number % 2 == 1) == (at % 2 == 0)
+  claim if folios.assign(runs) returns book
+      and 0 <= at < book.size
+      and book[at].number is some(number) {
+    (number % 2 == 1) == (at % 2 == 0)
   }
 }
