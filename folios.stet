@@ -201,6 +201,17 @@ pub fn Folio.printed(self) -> Text {
   claim if @kind == :printed { is_number_of(self, result.bytes) }
 
   if @kind != :printed { return "" }
+  @citation() else panic("a printed page always has a citation")
+}
+
+// Returns what contents or an index call the page, such as "xii" or "12", whether or not it's
+// printed there. A blank or a plate has no citation.
+pub fn Folio.citation(self) -> Text? {
+  claim never panics
+  claim (result is none) == (@kind is :blank | :plate)
+  claim if result is some(text) { is_number_of(self, text.bytes) }
+
+  if @kind is :blank | :plate { return none }
   number = @number else panic("only a plate has no number")
   match @style else panic("only a plate has no style") {
     :roman => roman.format(number) else panic("a roman folio's number always has a numeral")

@@ -104,6 +104,7 @@ test "a page's side goes by its place in the book, and not by its number" {
 test "a blank needs no numeral, so it may follow the last roman page" {
   folios = assign([Run { pages: 3999, style: :roman }, chapter(1)])
   expect folios[3998..].map(folio => folio.printed()) == ["mmmcmxcix", "", "4001"]
+  expect folios[3999].citation() is none
 }
 
 test "a blank counts toward the roman limit of the pages after it" {
@@ -171,6 +172,11 @@ test "a book has blind pages, blanks and plates, and each entry says which it is
   ]
 
   expect printed(real_book).join("|") == "|||||vi|vii|||2|3||||||5|6"
+}
+
+test "a page has a citation whether or not it prints, but a blank or a plate has none" {
+  citations = assign(real_book).map(folio => folio.citation() else "-")
+  expect citations.join(" ") == "i ii iii iv v vi vii - 1 2 3 - - - - - 5 6"
 }
 
 test "the count carries on across plates" {
