@@ -219,6 +219,67 @@ pub fn Folio.citation(self) -> Text? {
   }
 }
 
+// Where a reference leads. An index is among the book's entries, from 0.
+pub type Destination =
+  | not_a_folio  // The text is neither a canonical numeral, nor digits that don't begin with 0.
+  | page(Size)  // Exactly one page has that citation.
+  | ambiguous(List<Size>)  // Several pages have it, and these are all of them, in order.
+  | blank  // No page has it, but a blank has that number in that style, so it's probably stale.
+  | no_such_page
+
+// Follows a reference, such as "xii" or "12", in a book that `assign` has numbered.
+pub fn follow(book: [Folio], reference: Str) -> Destination {
+  claim never panics
+  claim (result is :not_a_folio) == not is_folio(reference.bytes)
+  claim if result is :page(found) {
+    found < book.size
+      and every at, folio in book { is_cited_as(folio, reference.bytes) == (at == found) }
+  }
+
+  claim if result is :ambiguous(found) {
+    found.size >= 2
+      and (every i in 1..found.size { found[i - 1] < found[i] })
+      and (every at in found { at < book.size and is_cited_as(book[at], reference.bytes) })
+      and every at, folio in book {
+        if is_cited_as(folio, reference.bytes) { found.has(at) }
+      }
+  }
+
+  claim if result is :blank {
+    (any folio in book {
+      folio.kind == :blank and is_number_of(folio, reference.bytes)
+    }) and every folio in book { not is_cited_as(folio, reference.bytes) }
+  }
+
+  claim if result is :not_a_folio | :no_such_page {
+    every folio in book { not is_number_of(folio, reference.bytes) }
+  }
+
+  style: Style = if is_arabic_folio(reference) { :arabic } else { :roman }
+  number = match style {
+    :roman => roman.parse(reference) else return :not_a_folio
+    // Digits that don't fit in an Int are still a folio, though no page can have it.
+    :arabic => reference.to_int() else return :no_such_page
+  }
+
+  var pages = List<Size>(), has_blank = false
+  for at, folio in book {
+    if folio.number == number and folio.style == style {
+      if folio.kind == :blank { has_blank = true } else { pages.push(at) }
+    }
+  }
+
+  match pages.size {
+    0 => if has_blank { :blank } else { :no_such_page }
+    1 => :page(pages[0])
+    else => :ambiguous(pages)
+  }
+}
+
+fn is_arabic_folio(text: Str) -> Bool {
+  text.get(0) is some('1'..='9') and text.bytes.all(byte => byte.is_digit())
+}
+
 // The claims above are written in terms of these definitions, which are never compiled.
 
 // The text is this entry's number, written in its style.
@@ -227,6 +288,17 @@ spec fn is_number_of(folio: Folio, text: [u8]) -> Bool {
     :roman => number <= 3999 and text == roman.numeral(number)
     :arabic => text == signed_decimal(number)
   }
+}
+
+// The entry is a page that can be cited, and the text is its citation.
+spec fn is_cited_as(folio: Folio, text: [u8]) -> Bool {
+  folio.kind is :printed | :blind and is_number_of(folio, text)
+}
+
+// The text is a canonical numeral, or ASCII digits alone that don't begin with 0.
+spec fn is_folio(text: [u8]) -> Bool {
+  (any number in 1..=3999 { text == roman.numeral(number) })
+    or (text.size > 0 and text[0] != '0' and every byte in text { '0' <= byte <= '9' })
 }
 
 // Each run has as many entries as it has pages, apart from blanks.

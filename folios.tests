@@ -288,6 +288,61 @@ test "a run's lack of pages, or of a numeral, comes before the book's length" {
   expect assign([arabic(999_999), Run { ..index, pages: 3999 }]) fails :too_long(1)
 }
 
+test "a citation leads back to its page, whether or not it prints" {
+  book = assign(real_book)
+  for (reference, at) in [("iii", 2), ("v", 4), ("1", 8), ("5", 16)] {
+    expect follow(book, reference) == :page(at)
+  }
+}
+
+test "a reference to a blank is called blank" {
+  expect follow(assign(real_book), each("viii", "4")) == :blank
+}
+
+test "a folio that the book lacks is no such page, however many digits it has" {
+  book = assign(real_book)
+  expect follow(book, each("ix", "7", "8", "3999", "9223372036854775808")) == :no_such_page
+  expect follow(book, "9".repeat(30)) == :no_such_page
+
+  // This is 5 more than 2 to the 64th, so it would find page 5 if it wrapped.
+  expect follow(book, "18446744073709551621") == :no_such_page
+}
+
+test "any other text isn't a folio" {
+  book = assign(real_book)
+  expect follow(book, each("iiii", "V", "05", "0", "+5", "5 ", "", "-5", " v", "5v", "1_0", "５"))
+    == :not_a_folio
+  expect follow(book, "9".repeat(30) + "x") == :not_a_folio
+}
+
+test "a reference never finds a page in another style" {
+  expect follow(assign([arabic(5)]), "v") == :no_such_page
+  expect follow(assign([Run { pages: 5, style: :roman }]), "5") == :no_such_page
+}
+
+test "a citation that several pages have is ambiguous, but a blank doesn't make it so" {
+  runs: List<Run> = [arabic(3), Run { ..chapter(4), restarts: true }]
+  book = assign(runs)
+  expect follow(book, "2") == :ambiguous([1, 5])
+  expect book[3] == Folio { run: 0, style: :arabic, number: 4, kind: :blank }
+  expect follow(book, "4") == :page(7)
+
+  third = Run { ..arabic(2), restarts: true, kind: :blind }
+  expect follow(assign(runs + [third]), "2") == :ambiguous([1, 5, 9])
+}
+
+test "no reference finds a plate, or a page of an empty book" {
+  expect follow(assign([plates(2)]), each("1", "i")) == :no_such_page
+  expect follow([], each("1", "i")) == :no_such_page
+}
+
+test "no reference names a roman blank that's counted as 4000" {
+  book = assign([Run { pages: 3999, style: :roman }, plates(2)])
+  expect follow(book, "mmmcmxcix") == :page(3998)
+  expect follow(book, "mmmm") == :not_a_folio
+  expect follow(book, "4000") == :no_such_page
+}
+
 // Makes a folio, and returns whether that panicked. Nothing prints it, so only its type can object.
 fn panics(make: concurrent fn() -> Folio) -> Bool {
   sim.allow_panics(1)
@@ -433,6 +488,33 @@ fn Part.run(self) -> Run {
 test "a book of short runs gets the same folios as from the model" (parts: [Part; 8]) {
   runs = parts.map(part => part.run())
   expect assign(runs) == turn_pages(runs)
+}
+
+// A plain model, which leafs through the book and compares text, as an indexer would.
+fn look_up(book: [Folio], reference: Str) -> Destination {
+  var found = List<Size>()
+  for at, folio in book {
+    if folio.citation() is some(citation) and citation == reference { found.push(at) }
+  }
+
+  if found.size == 1 { return :page(found[0]) }
+  if found.size > 1 { return :ambiguous(found) }
+  for folio in book {
+    if folio.kind == :blank and Folio { ..folio, kind: :printed }.printed() == reference {
+      return :blank
+    }
+  }
+
+  :no_such_page
+}
+
+test "every folio leads where it does in the model" (parts: [Part; 8]) {
+  book = assign(parts.map(part => part.run()))
+  for number in 1..=book.size + 1 {
+    numeral = roman.format(number) else panic("a short book's numbers all have numerals")
+    expect follow(book, numeral) == look_up(book, numeral)
+    expect follow(book, "{number}") == look_up(book, "{number}")
+  }
 }
 
 type Room = Int where 0 <= it <= 5
