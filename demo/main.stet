@@ -1,7 +1,6 @@
 // A program that uses the package. It numbers a short book, prints the folios of each section, and
 // follows some cross-references.
 import folios { Folio, Run }
-import folios/roman
 
 data Section { title: Text, run: Run }
 
@@ -20,11 +19,18 @@ fn label(folio: Folio) -> Text {
   if folio.kind == :blank { "(blank)" } else { folio.printed() }
 }
 
-fn follow(reference: Str, book: [Folio]) -> Text {
-  number = roman.parse(reference) else return "that isn't a roman numeral"
-  at = book.find_where(folio => folio.style == :roman and folio.number == number)
-    else return "the book has no such page"
+fn place(at: Size, book: [Folio]) -> Text {
   "physical page {at + 1}, in {sections[book[at].run].title}"
+}
+
+fn follow(reference: Str, book: [Folio]) -> Text {
+  match folios.follow(book, reference) {
+    :not_a_folio => "that isn't a folio"
+    :page(at) => place(at, book)
+    :ambiguous(pages) => pages.map(at => place(at, book)).join(", or ")
+    :blank => "that page is blank, so the reference is probably stale"
+    :no_such_page => "the book has no such page"
+  }
 }
 
 fn main() {
@@ -35,7 +41,7 @@ fn main() {
   }
 
   Console.print("")
-  for reference in ["vi", "xii", "iiii"] {
+  for reference in ["vi", "7", "iv", "xii", "iiii"] {
     Console.print("see page {reference}: {follow(reference, book)}")
   }
 }
