@@ -123,7 +123,7 @@ pub fn assign(runs: [Run]) -> List<Folio> fails Refusal {
   }
 
   claim if succeeds { is_in_order(result, runs) and counts_up(result, runs) }
-  claim if succeeds { has_right_kinds(result, runs) }
+  claim if succeeds { has_right_kinds(result, runs) and plates_are_leaves(result) }
   claim if succeeds { last_counted(result) == last_number(runs) }
   claim if succeeds {
     opens_on_rectos(result, runs) and needs_every_blank(result, runs)
@@ -148,6 +148,7 @@ pub fn assign(runs: [Run]) -> List<Folio> fails Refusal {
     invariant has_every_page(folios, runs[..index])
     invariant is_in_order(folios, runs)
     invariant opens_on_rectos(folios, runs)
+    invariant plates_are_leaves(folios)
 
     // Skipping an empty run would silently lose its restart.
     if run.pages < 1 { fail :no_pages(index) }
@@ -255,6 +256,7 @@ pub fn follow(book: [Folio], reference: Str) -> Destination {
     every folio in book { not is_number_of(folio, reference.bytes) }
   }
 
+  proof numbers_are_folios(book, reference.bytes)
   style: Style = if is_arabic_folio(reference) { :arabic } else { :roman }
   number = match style {
     :roman => roman.parse(reference) else return :not_a_folio
@@ -262,8 +264,25 @@ pub fn follow(book: [Folio], reference: Str) -> Destination {
     :arabic => reference.to_int() else return :no_such_page
   }
 
+  // Comparing numbers and styles is as good as comparing text.
+  prove every folio in book {
+    is_number_of(folio, reference.bytes) == (folio.number == number and folio.style == style)
+  } by {
+    if style == :arabic { digits_write_back(reference.bytes) }
+  }
+
   var pages = List<Size>(), has_blank = false
   for at, folio in book {
+    invariant every i in 1..pages.size { pages[i - 1] < pages[i] }
+    invariant every page in pages { page < at and is_cited_as(book[page], reference.bytes) }
+    invariant every page in 0..at {
+      if is_cited_as(book[page], reference.bytes) { pages.has(page) }
+    }
+
+    invariant has_blank == any page in 0..at {
+      book[page].kind == :blank and is_number_of(book[page], reference.bytes)
+    }
+
     if folio.number == number and folio.style == style {
       if folio.kind == :blank { has_blank = true } else { pages.push(at) }
     }
@@ -277,7 +296,24 @@ pub fn follow(book: [Folio], reference: Str) -> Destination {
 }
 
 fn is_arabic_folio(text: Str) -> Bool {
+  claim result == is_digits(text.bytes)
+
   text.get(0) is some('1'..='9') and text.bytes.all(byte => byte.is_digit())
+}
+
+proof fn numbers_are_folios(book: [Folio], text: [u8]) {
+  claim every folio in book {
+    if is_number_of(folio, text) { is_folio(text) }
+  }
+}
+
+// Digits that don't begin with 0 are the only way to write their number.
+proof fn digits_write_back(text: [u8]) {
+  require is_digits(text)
+
+  claim parsed_int(text) is some(number) and text == signed_decimal(number)
+
+  one_decimal(text)
 }
 
 // The claims above are written in terms of these definitions, which are never compiled.
@@ -297,8 +333,11 @@ spec fn is_cited_as(folio: Folio, text: [u8]) -> Bool {
 
 // The text is a canonical numeral, or ASCII digits alone that don't begin with 0.
 spec fn is_folio(text: [u8]) -> Bool {
-  (any number in 1..=3999 { text == roman.numeral(number) })
-    or (text.size > 0 and text[0] != '0' and every byte in text { '0' <= byte <= '9' })
+  (any number in 1..=3999 { text == roman.numeral(number) }) or is_digits(text)
+}
+
+spec fn is_digits(text: [u8]) -> Bool {
+  text.size > 0 and text[0] != '0' and every byte in text { '0' <= byte <= '9' }
 }
 
 // Each run has as many entries as it has pages, apart from blanks.
@@ -328,7 +367,7 @@ spec fn counts_up(folios: [Folio], runs: [Run]) -> Bool {
 }
 
 // The number of the last of these entries that has one, or else 0.
-spec fn last_counted(folios: [Folio]) -> Int {
+internal spec fn last_counted(folios: [Folio]) -> Int {
   last = folios.last() else return 0
   last.number else last_counted(folios[..folios.size - 1])
 }
@@ -344,6 +383,15 @@ spec fn has_right_kinds(folios: [Folio], runs: [Run]) -> Bool {
         or (run.kind == :blind_opener and opened_run(folios, runs, at) is not none)
       :blank => run.kind != :plates
       :plate => run.kind == :plates
+    }
+  }
+}
+
+// The other side of a plate is always a plate.
+spec fn plates_are_leaves(folios: [Folio]) -> Bool {
+  every at, folio in folios {
+    if folio.kind == :plate {
+      folios.get(if at % 2 == 0 { at + 1 } else { at - 1 }) is some(other) and other.kind == :plate
     }
   }
 }

@@ -22,6 +22,21 @@ pub proof fn no_number_repeats(runs: [Run], first: Int, second: Int) {
       and book[second].number is some(later) {
     earlier < later or any index in book[first].run + 1..=book[second].run { runs[index].restarts }
   }
+
+  count_never_falls(runs, first, second - 1)
+}
+
+proof fn count_never_falls(runs: [Run], first: Int, last: Int) {
+  decreases max(last - first, 0)
+  claim if folios.assign(runs) returns book
+      and 0 <= first <= last < book.size
+      and book[first].number is some(earlier) {
+    book[first].run <= book[last].run
+      and (earlier <= folios.last_counted(book[..last + 1])
+        or any index in book[first].run + 1..=book[last].run { runs[index].restarts })
+  }
+
+  if first < last { count_never_falls(runs, first, last - 1) }
 }
 
 // A book never begins or ends with a blank, and never has two in a row.
@@ -77,4 +92,20 @@ pub proof fn odd_numbers_are_on_rectos(runs: [Run], at: Int) {
       and book[at].number is some(number) {
     (number % 2 == 1) == (at % 2 == 0)
   }
+
+  if at >= 0 { leaves_end_on_even_numbers(runs, at - at % 2) }
+}
+
+proof fn leaves_end_on_even_numbers(runs: [Run], end: Int) {
+  require end % 2 == 0
+  require every run in runs {
+    if run.restarts { run.opens_on_recto }
+  }
+
+  decreases max(end, 0)
+  claim if folios.assign(runs) returns book and 0 <= end <= book.size {
+    folios.last_counted(book[..end]) % 2 == 0
+  }
+
+  if end > 0 { leaves_end_on_even_numbers(runs, end - 2) }
 }
