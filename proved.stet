@@ -109,3 +109,35 @@ proof fn leaves_end_on_even_numbers(runs: [Run], end: Int) {
 
   if end > 0 { leaves_end_on_even_numbers(runs, end - 2) }
 }
+
+// An index entry is never lost. A page's citation leads back to it, or lists it among others.
+pub proof fn citation_leads_back(book: [Folio], at: Size, citation: Str) {
+  require at < book.size
+
+  claim if book[at].citation() is some(text) and text == citation {
+    match folios.follow(book, citation) {
+      :page(found) => found == at
+      :ambiguous(found) => found.has(at)
+      :not_a_folio | :blank | :no_such_page => false
+    }
+  }
+}
+
+// A reader is never sent to a blank, a plate or a page with another citation.
+pub proof fn reference_never_misleads(book: [Folio], reference: Str, at: Size) {
+  claim if (folios.follow(book, reference) is :page(found) and found == at)
+      or (folios.follow(book, reference) is :ambiguous(listed) and listed.has(at)) {
+    at < book.size
+      and book[at].kind is :printed | :blind
+      and book[at].citation() is some(citation)
+      and citation == reference
+  }
+}
+
+// A plate can't be taken for a numbered page, whichever way it's asked.
+pub proof fn plate_has_no_number(folio: Folio) {
+  require folio.kind == :plate
+
+  claim folio.number is none and folio.style is none
+  claim folio.citation() is none and folio.printed().is_empty()
+}
