@@ -126,6 +126,10 @@ pub fn assign(runs: [Run]) -> List<Folio> fails Refusal {
   claim if succeeds { has_right_kinds(result, runs) and plates_are_leaves(result) }
   claim if succeeds { last_counted(result) == last_number(runs) }
   claim if succeeds {
+    every at, folio in result { folio.number == number_at(runs, at) }
+  }
+
+  claim if succeeds {
     opens_on_rectos(result, runs) and needs_every_blank(result, runs)
   }
 
@@ -149,6 +153,7 @@ pub fn assign(runs: [Run]) -> List<Folio> fails Refusal {
     invariant is_in_order(folios, runs)
     invariant opens_on_rectos(folios, runs)
     invariant plates_are_leaves(folios)
+    invariant every at, folio in folios { folio.number == number_at(runs[..index], at) }
 
     // Skipping an empty run would silently lose its restart.
     if run.pages < 1 { fail :no_pages(index) }
@@ -454,19 +459,29 @@ spec fn is_first_at_fault(runs: [Run], index: Int) -> Bool {
 }
 
 // How many physical pages a book of these runs has.
-spec fn page_count(runs: [Run]) -> Int {
+internal spec fn page_count(runs: [Run]) -> Int {
   last = runs.last() else return 0
   before = page_count(runs[..runs.size - 1])
   before + blanks_before(last, before) + last.pages
 }
 
 // The number of such a book's last counted page.
-spec fn last_number(runs: [Run]) -> Int {
+internal spec fn last_number(runs: [Run]) -> Int {
   last = runs.last() else return 0
   if last.restarts { return last.pages }
   earlier = runs[..runs.size - 1]
   before = last_number(earlier) + blanks_before(last, page_count(earlier))
   if last.kind == :plates { before } else { before + last.pages }
+}
+
+// The number at this position of such a book, or none for a plate.
+internal spec fn number_at(runs: [Run], at: Int) -> Int? {
+  last = runs.last() else return none
+  earlier = runs[..runs.size - 1]
+  before = page_count(earlier)
+  if at < before { return number_at(earlier, at) }
+  if at < before + blanks_before(last, before) { return last_number(earlier) + 1 }
+  if last.kind == :plates { none } else { last_number(runs) - (page_count(runs) - 1 - at) }
 }
 
 spec fn blanks_before(run: Run, pages_before: Int) -> Int {

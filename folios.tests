@@ -490,6 +490,14 @@ test "a book of short runs gets the same folios as from the model" (parts: [Part
   expect assign(runs) == turn_pages(runs)
 }
 
+test "making pages blind changes nothing else about them" (parts: [Part; 8]) {
+  runs = parts.map(part => part.run())
+  shown = runs.map(run => if run.kind == :plates { run } else { Run { ..run, kind: :ordinary } })
+  unhidden = assign(runs)
+    .map(folio => if folio.kind == :blind { Folio { ..folio, kind: :printed } } else { folio })
+  expect unhidden == assign(shown)
+}
+
 // A plain model, which leafs through the book and compares text, as an indexer would.
 fn look_up(book: [Folio], reference: Str) -> Destination {
   var found = List<Size>()

@@ -141,3 +141,36 @@ pub proof fn plate_has_no_number(folio: Folio) {
   claim folio.number is none and folio.style is none
   claim folio.citation() is none and folio.printed().is_empty()
 }
+
+// The runs are the same, apart from which of their pages are blind.
+spec fn differ_only_in_blindness(runs: [Run], others: [Run]) -> Bool {
+  runs.size == others.size and every index, run in runs {
+    others[index] == Run { ..run, kind: others[index].kind }
+      and (others[index].kind == :plates) == (run.kind == :plates)
+  }
+}
+
+// Making pages blind leaves every number where it was, and so on the same side.
+pub proof fn blind_pages_change_no_number(runs: [Run], blinded: [Run]) {
+  require differ_only_in_blindness(runs, blinded)
+
+  claim if folios.assign(runs) returns book and folios.assign(blinded) returns other {
+    other.size == book.size and every at, folio in book { other[at].number == folio.number }
+  }
+
+  blindness_is_not_counted(runs, blinded)
+}
+
+proof fn blindness_is_not_counted(runs: [Run], blinded: [Run]) {
+  require differ_only_in_blindness(runs, blinded)
+
+  claim folios.page_count(runs) == folios.page_count(blinded)
+  claim folios.last_number(runs) == folios.last_number(blinded)
+  claim every at in 0..folios.page_count(runs) {
+    folios.number_at(runs, at) == folios.number_at(blinded, at)
+  }
+
+  if runs.size > 0 {
+    blindness_is_not_counted(runs[..runs.size - 1], blinded[..runs.size - 1])
+  }
+}
