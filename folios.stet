@@ -488,4 +488,4 @@ spec fn blanks_before(run: Run, pages_before: Int) -> Int {
   if needs_recto(run) { pages_before % 2 } else { 0 }
 }
 
-spec fn needs_recto(run: Run) -> Bool { run.opens_on_recto or run.kind == :plates }
+internal spec fn needs_recto(run: Run) -> Bool { run.opens_on_recto or run.kind == :plates }

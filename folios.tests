@@ -498,6 +498,31 @@ test "making pages blind changes nothing else about them" (parts: [Part; 8]) {
   expect unhidden == assign(shown)
 }
 
+// Puts plates into a book's runs before the entry at `place`, splitting a run if that's inside one.
+fn bind_in(runs: [Run], place: Int, inset: Run) -> List<Run> {
+  book = assign(runs)
+  index = book.get(place)?.run else runs.size
+  done = book[..place].count(folio => folio.run == index)
+  if done == 0 { return runs[..index] + [inset] + runs[index..] }
+
+  run = runs[index]
+  kind: RunKind = if run.kind == :blind_opener { :ordinary } else { run.kind }
+  tail = Run { pages: run.pages - done, style: run.style, kind }
+  runs[..index] + [Run { ..run, pages: done }, inset, tail] + runs[index + 1..]
+}
+
+test "plates after any verso change nothing about the other pages" (
+  parts: [Part; 5],
+  leaves: FewPages,
+) {
+  runs = parts.map(part => part.run())
+  pages = assign(runs).map(folio => Folio { ..folio, run: 0 })
+  for place in 0..=pages.size by 2 {
+    bound = assign(bind_in(runs, place, plates(leaves * 2))).map(folio => Folio { ..folio, run: 0 })
+    expect bound == pages[..place] + List.filled(leaves * 2, plate(0)) + pages[place..]
+  }
+}
+
 // A plain model, which leafs through the book and compares text, as an indexer would.
 fn look_up(book: [Folio], reference: Str) -> Destination {
   var found = List<Size>()

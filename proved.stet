@@ -174,3 +174,112 @@ proof fn blindness_is_not_counted(runs: [Run], blinded: [Run]) {
     blindness_is_not_counted(runs[..runs.size - 1], blinded[..runs.size - 1])
   }
 }
+
+// Plates that go in after a verso move the later pages by whole leaves, and change no number. The
+// verso is the last page of the runs before them, or a blank that the book already had there.
+pub proof fn plates_change_no_number(runs: [Run], index: Size, plates: Run, bound_in: [Run]) {
+  require index <= runs.size and plates.kind == :plates
+  require bound_in == runs[..index] + [plates] + runs[index..]
+
+  claim if folios.assign(runs) returns book
+      and folios.assign(bound_in) returns other
+      and folios.assign(runs[..index]) returns front
+      and (front.size % 2 == 0 or (runs.get(index) is some(next) and folios.needs_recto(next))) {
+    place = front.size + front.size % 2
+    plates.pages % 2 == 0 and other.size == book.size + plates.pages and every at, folio in book {
+      other[if at < place { at } else { at + plates.pages }].number == folio.number
+    }
+  }
+
+  plates_are_not_counted(runs[..index], plates, runs[index..])
+  prove runs[..index] + runs[index..] == runs
+  prove bound_in[index] == plates
+}
+
+proof fn plates_are_not_counted(front: [Run], plates: Run, back: [Run]) {
+  decreases back.size
+
+  spec runs = front + back
+  spec bound_in = front + [plates] + back
+  spec before = folios.page_count(front)
+  spec place = before + before % 2
+
+  claim if plates.kind == :plates
+      and plates.pages > 0
+      and plates.pages % 2 == 0
+      and not plates.restarts
+      and before >= 0
+      and (every run in back { run.pages >= 1 })
+      and (before % 2 == 0 or (back.first() is some(next) and folios.needs_recto(next))) {
+    folios.page_count(runs) >= place
+      and folios.page_count(bound_in) == folios.page_count(runs) + plates.pages
+      and folios.last_number(bound_in) == folios.last_number(runs)
+      and every at in 0..folios.page_count(runs) {
+        folios.number_at(bound_in, if at < place { at } else { at + plates.pages })
+          == folios.number_at(runs, at)
+      }
+  }
+
+  if back.size > 0 {
+    plates_are_not_counted(front, plates, back[..back.size - 1])
+    prove runs[..runs.size - 1] == front + back[..back.size - 1]
+    prove bound_in[..bound_in.size - 1] == front + [plates] + back[..back.size - 1]
+  }
+}
+
+// To put plates inside a chapter, a designer splits its run in two. That changes no number either.
+pub proof fn splitting_a_run_changes_no_number(
+  runs: [Run],
+  index: Size,
+  head: Run,
+  tail: Run,
+  split: [Run],
+) {
+  require index < runs.size and is_split(runs[index], head, tail)
+  require split == runs[..index] + [head, tail] + runs[index + 1..]
+
+  claim if folios.assign(runs) returns book and folios.assign(split) returns other {
+    other.size == book.size and every at, folio in book { other[at].number == folio.number }
+  }
+
+  split_is_not_counted(runs[..index], runs[index], head, tail, runs[index + 1..])
+  prove runs[..index] + [runs[index]] + runs[index + 1..] == runs
+}
+
+// The head is the start of a run of counted pages, and the tail is the rest, which asks for
+// nothing.
+spec fn is_split(run: Run, head: Run, tail: Run) -> Bool {
+  run.kind != :plates
+    and head == Run { ..run, pages: head.pages }
+    and head.pages >= 1
+    and tail.pages >= 1
+    and head.pages + tail.pages == run.pages
+    and tail.kind != :plates
+    and not tail.restarts
+    and not tail.opens_on_recto
+}
+
+proof fn split_is_not_counted(front: [Run], run: Run, head: Run, tail: Run, back: [Run]) {
+  require is_split(run, head, tail)
+
+  decreases back.size
+
+  spec runs = front + [run] + back
+  spec split = front + [head, tail] + back
+
+  claim folios.page_count(split) == folios.page_count(runs)
+  claim folios.last_number(split) == folios.last_number(runs)
+  claim every at in 0..folios.page_count(runs) {
+    folios.number_at(split, at) == folios.number_at(runs, at)
+  }
+
+  if back.size > 0 {
+    split_is_not_counted(front, run, head, tail, back[..back.size - 1])
+    prove runs[..runs.size - 1] == front + [run] + back[..back.size - 1]
+    prove split[..split.size - 1] == front + [head, tail] + back[..back.size - 1]
+  } else {
+    prove runs[..runs.size - 1] == front
+    prove split[..split.size - 1] == front + [head]
+    prove (front + [head])[..front.size] == front
+  }
+}
