@@ -150,10 +150,6 @@ pub fn assign(runs: [Run]) -> List<Folio> fails Refusal {
 
     invariant every folio in folios { folio.run < index }
     invariant has_every_page(folios, runs[..index])
-    invariant is_in_order(folios, runs)
-    invariant opens_on_rectos(folios, runs)
-    invariant plates_are_leaves(folios)
-    invariant every at, folio in folios { folio.number == number_at(runs[..index], at) }
 
     // Skipping an empty run would silently lose its restart.
     if run.pages < 1 { fail :no_pages(index) }
@@ -261,7 +257,6 @@ pub fn follow(book: [Folio], reference: Str) -> Destination {
     every folio in book { not is_number_of(folio, reference.bytes) }
   }
 
-  proof numbers_are_folios(book, reference.bytes)
   style: Style = if is_arabic_folio(reference) { :arabic } else { :roman }
   number = match style {
     :roman => roman.parse(reference) else return :not_a_folio
@@ -278,7 +273,6 @@ pub fn follow(book: [Folio], reference: Str) -> Destination {
 
   var pages = List<Size>(), has_blank = false
   for at, folio in book {
-    invariant every i in 1..pages.size { pages[i - 1] < pages[i] }
     invariant every page in pages { page < at and is_cited_as(book[page], reference.bytes) }
     invariant every page in 0..at {
       if is_cited_as(book[page], reference.bytes) { pages.has(page) }
@@ -306,18 +300,13 @@ fn is_arabic_folio(text: Str) -> Bool {
   text.get(0) is some('1'..='9') and text.bytes.all(byte => byte.is_digit())
 }
 
-proof fn numbers_are_folios(book: [Folio], text: [u8]) {
-  claim every folio in book {
-    if is_number_of(folio, text) { is_folio(text) }
-  }
-}
-
 // Digits that don't begin with 0 are the only way to write their number.
 proof fn digits_write_back(text: [u8]) {
   require is_digits(text)
 
   claim parsed_int(text) is some(number) and text == signed_decimal(number)
 
+  // This is std's law that a number has one decimal spelling without leading zeros.
   one_decimal(text)
 }
 

@@ -26,6 +26,7 @@ pub proof fn no_number_repeats(runs: [Run], first: Int, second: Int) {
   count_never_falls(runs, first, second - 1)
 }
 
+// The count is never below an earlier page's number, unless a run has restarted since.
 proof fn count_never_falls(runs: [Run], first: Int, last: Int) {
   decreases max(last - first, 0)
   claim if folios.assign(runs) returns book
@@ -96,6 +97,7 @@ pub proof fn odd_numbers_are_on_rectos(runs: [Run], at: Int) {
   if at >= 0 { leaves_end_on_even_numbers(runs, at - at % 2) }
 }
 
+// A leaf is two plates or two counted pages, so the count is even after each one.
 proof fn leaves_end_on_even_numbers(runs: [Run], end: Int) {
   require end % 2 == 0
   require every run in runs {
@@ -161,6 +163,7 @@ pub proof fn blind_pages_change_no_number(runs: [Run], blinded: [Run]) {
   blindness_is_not_counted(runs, blinded)
 }
 
+// This and the two lemmas like it below compare the books one run at a time.
 proof fn blindness_is_not_counted(runs: [Run], blinded: [Run]) {
   require differ_only_in_blindness(runs, blinded)
 
@@ -192,8 +195,6 @@ pub proof fn plates_change_no_number(runs: [Run], index: Size, plates: Run, boun
   }
 
   plates_are_not_counted(runs[..index], plates, runs[index..])
-  prove runs[..index] + runs[index..] == runs
-  prove bound_in[index] == plates
 }
 
 proof fn plates_are_not_counted(front: [Run], plates: Run, back: [Run]) {
@@ -220,11 +221,7 @@ proof fn plates_are_not_counted(front: [Run], plates: Run, back: [Run]) {
       }
   }
 
-  if back.size > 0 {
-    plates_are_not_counted(front, plates, back[..back.size - 1])
-    prove runs[..runs.size - 1] == front + back[..back.size - 1]
-    prove bound_in[..bound_in.size - 1] == front + [plates] + back[..back.size - 1]
-  }
+  if back.size > 0 { plates_are_not_counted(front, plates, back[..back.size - 1]) }
 }
 
 // To put plates inside a chapter, a designer splits its run in two. That changes no number either.
@@ -243,7 +240,6 @@ pub proof fn splitting_a_run_changes_no_number(
   }
 
   split_is_not_counted(runs[..index], runs[index], head, tail, runs[index + 1..])
-  prove runs[..index] + [runs[index]] + runs[index + 1..] == runs
 }
 
 // The head is the start of a run of counted pages, and the tail is the rest, which asks for
@@ -275,11 +271,5 @@ proof fn split_is_not_counted(front: [Run], run: Run, head: Run, tail: Run, back
 
   if back.size > 0 {
     split_is_not_counted(front, run, head, tail, back[..back.size - 1])
-    prove runs[..runs.size - 1] == front + [run] + back[..back.size - 1]
-    prove split[..split.size - 1] == front + [head, tail] + back[..back.size - 1]
-  } else {
-    prove runs[..runs.size - 1] == front
-    prove split[..split.size - 1] == front + [head]
-    prove (front + [head])[..front.size] == front
   }
 }
