@@ -1,5 +1,5 @@
 // Runs the longest books, and the largest count, through a built program, as a user's would be.
-import folios { Run }
+import folios { Destination, Folio, Run }
 
 fn check(runs: [Run], expected: Str) {
   found = ending(runs)
@@ -9,6 +9,12 @@ fn check(runs: [Run], expected: Str) {
 fn ending(runs: [Run]) -> Text {
   book = folios.assign(runs) catch refusal { return "{refusal}" }
   "{book.size} pages, ending on {book[book.size - 1].printed()}"
+}
+
+fn check_reference(book: [Folio], reference: Str, expected: Destination) {
+  if folios.follow(book, reference) != expected {
+    panic("\"{reference.first_bytes(30)}\" led to the wrong place")
+  }
 }
 
 fn main() {
@@ -27,4 +33,19 @@ fn main() {
   leaves = List.filled(folios.max_pages / 2, Run { ..page, opens_on_recto: true })
   check(leaves + [page], "1000000 pages, ending on 1000000")
   check(leaves + [leaves[0]], "the run at index 500000 takes the book past 1000000 pages")
+
+  // The most plates that can come between two counted pages.
+  plates = Run { pages: folios.max_pages - 4, style: :roman, kind: :plates }
+  check([page, plates, page, page], "1000000 pages, ending on 4")
+  check_reference(folios.assign([page, plates, page, page]), "3", :page(999_998))
+
+  // The last page of the longest book, its last blank, and a reference of ten million digits.
+  book = folios.assign(leaves + [page])
+  check_reference(book, "1000000", :page(999_999))
+  check_reference(book, "999998", :blank)
+  check_reference(book, "9".repeat(10_000_000), :no_such_page)
+
+  // The most pages that a reference can mean.
+  ones = folios.assign(List.filled(folios.max_pages, Run { ..page, restarts: true, kind: :blind }))
+  check_reference(ones, "1", :ambiguous(List.filled_by(folios.max_pages, at => at)))
 }
