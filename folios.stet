@@ -48,7 +48,7 @@ pub type PageNumber = Int where it >= 1
 pub data Folio {
   run: Size,
   number: PageNumber?,
-  // The two small fields are side by side, which keeps an entry to 32 bytes.
+  // The two small fields are side by side, which keeps an entry small.
   style: Style?,
   kind: PageKind = :printed,
 }
@@ -173,12 +173,24 @@ pub fn assign(runs: [Run]) -> List<Folio> fails Refusal {
     // The blank is already counted, so a run answers for the one that it asked for.
     if run.pages > max_pages - folios.size { fail :too_long(index) }
 
-    folios.append(List.filled_by(run.pages, page => Folio {
-      run: index,
-      style: if is_plates { none } else { run.style },
-      number: if is_plates { none } else { counted + page + 1 },
-      kind: page_kind(run.kind, page),
-    }))
+    spec before = folios
+    folios.reserve(run.pages)
+    for page in 0..run.pages {
+      invariant folios.size == before.size + page and folios[..before.size] == before
+      invariant every done in 0..page {
+        folio = folios[before.size + done]
+        folio.run == index
+          and folio.kind == page_kind(run.kind, done)
+          and (is_plates or (folio.style == run.style and folio.number == counted + done + 1))
+      }
+
+      folios.push(Folio {
+        run: index,
+        style: if is_plates { none } else { run.style },
+        number: if is_plates { none } else { counted + page + 1 },
+        kind: page_kind(run.kind, page),
+      })
+    }
 
     if not is_plates { counted += run.pages }
   }
