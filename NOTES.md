@@ -1,5 +1,8 @@
 # Notes
 
+## Open questions
+- May a prefix of roman letters make a citation such as "iiii" (prefix "i", page iii) or "vx" (prefix "v", page x)? Rule 10 says that it would have to lead to its page, and rule 2 that it never may. To keep both, such a book is refused for now. The alternative is to accept it, and have rule 2 cover only the part after a prefix.
+
 ## Rules that must always hold
 1. Any number from 1 to 3999 that I turn into a numeral reads back as the same number.
 2. Only a canonical numeral is accepted, so "iiii" or "vx" never sends a reader to some page.
@@ -13,6 +16,8 @@
 10. A page's citation always leads back to that page, or is called ambiguous with that page listed.
 11. A reference never leads to a blank, a plate or a page with another citation.
 12. Making pages blind, or putting plates in after a verso, changes no page's number or side in a book that's still accepted.
+13. Giving runs prefixes changes no page's number, side or kind in a book that's still accepted.
+14. A book without prefixes gets the same folios, refusals and answers to references as it did before there were prefixes.
 
 ## Other rules
 - The book's first physical page is a recto. Its first counted page is numbered 1, whether or not its run restarts.
@@ -23,11 +28,14 @@
 - A blank carries on the count of the run before it: v is followed by a blank vi, and then by a restart's 1.
 - No blank is added after the last run, so a book can have an odd number of pages.
 - A run of no pages is refused, even if it asks for nothing else.
-- A run's reasons for refusal come in this order: no pages, an odd number of plates, plates that restart, the roman limit, length.
+- A run's reasons for refusal come in this order: no pages, an odd number of plates, plates that restart, the roman limit, length, a false numeral.
 - A book is refused if a page, printed or blind, would need a roman numeral above 3999. A blank has no citation, so it may count as 4000, and then no reference names it.
-- The style of a run of plates changes nothing, not even its own entries.
+- A book is refused if a prefix would give a page, printed or blind, a false numeral: a citation made only of the letters i, v, x, l, c, d and m that isn't a canonical numeral. No other prefix is refused.
+- The style or prefix of a run of plates changes nothing, not even its own entries.
 - Refusing a huge count takes no more time or memory than numbering the longest book.
 - Only lowercase numerals are canonical, so "XII" is rejected.
-- A numeral is parsed by itself, with no spaces or punctuation around it. So is a reference.
+- A numeral is parsed by itself, with no spaces or punctuation around it. So is a reference, apart from its prefix.
+- A reference is matched by its whole text, wherever the prefix ends. So "11" is ambiguous between page 11 and page 1 with the prefix "1", and "xi" between page xi and page i with the prefix "x".
+- A folio without a prefix is still a folio in a book whose pages all have one.
 - Digits that don't begin with 0 are a folio however many there are, so a huge number is no such page.
 - A blank never makes a reference ambiguous. A reference is called blank only if no page has that citation.
