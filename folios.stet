@@ -19,7 +19,7 @@ pub type RunKind =
   | ordinary  // Each page prints its number.
   | blind  // The pages are numbered as usual, but print nothing.
   | blind_opener  // The first page is blind, and the rest print.
-  | plates  // Whole leaves that aren't counted. They open on a recto, and their style is ignored.
+  | plates  // Whole leaves that aren't counted. They open on a recto, and have no style or prefix.
 
 // Some consecutive pages that are numbered alike, such as a preface, a chapter or an appendix.
 pub data Run {
@@ -31,6 +31,8 @@ pub data Run {
   // there.
   opens_on_recto: Bool = false,
   kind: RunKind = :ordinary,
+  // What goes directly before each number, such as "A-". The next run doesn't inherit it.
+  prefix: Text = "",
 }
 
 // What a physical page is.
@@ -43,11 +45,13 @@ pub type PageKind =
 pub type PageNumber = Int where it >= 1
 
 // The entry for one physical page. `run` is the index of the run that it belongs to. A blank verso
-// belongs to the run before it, and has a number though it prints none. A plate has neither a
-// style nor a number, so it can't pass for a numbered page.
+// belongs to the run before it, and has a number though it prints none. A plate has no style,
+// prefix or number, so it can't pass for a numbered page.
 pub data Folio {
   run: Size,
   number: PageNumber?,
+  // A run's pages share one copy, so a long prefix takes no more memory for having many pages.
+  prefix: Frozen<Text>? = none,
   // The two small fields are side by side, which keeps an entry small.
   style: Style?,
   kind: PageKind = :printed,
@@ -57,7 +61,7 @@ pub data Folio {
       and style is not none
       and (kind == :blank or style == :arabic or counted <= roman.largest)
   } else {
-    kind == :plate and style is none
+    kind == :plate and style is none and prefix is none
   }
 
 // Why a book can't be numbered. Each case holds the index of the first run that's at fault. If
@@ -173,6 +177,7 @@ pub fn assign(runs: [Run]) -> List<Folio> fails Refusal {
     // The blank is already counted, so a run answers for the one that it asked for.
     if run.pages > max_pages - folios.size { fail :too_long(index) }
 
+    prefix = if is_plates or run.prefix.is_empty() { none } else { some(Frozen.of(run.prefix)) }
     spec before = folios
     folios.reserve(run.pages)
     for page in 0..run.pages {
@@ -188,6 +193,7 @@ pub fn assign(runs: [Run]) -> List<Folio> fails Refusal {
         run: index,
         style: if is_plates { none } else { run.style },
         number: if is_plates { none } else { counted + page + 1 },
+        prefix,
         kind: page_kind(run.kind, page),
       })
     }
@@ -207,7 +213,7 @@ table page_kind(run: RunKind, page: Int) -> PageKind {
   :plates       | _ => :plate
 }
 
-// Returns what's printed on the page, such as "xii" or "12". That's empty for a blank verso, a
+// Returns what's printed on the page, such as "xii" or "A-2". That's empty for a blank verso, a
 // blind page or a plate.
 pub fn Folio.printed(self) -> Text {
   claim never panics
@@ -218,7 +224,7 @@ pub fn Folio.printed(self) -> Text {
   @citation() else panic("a printed page always has a citation")
 }
 
-// Returns what contents or an index call the page, such as "xii" or "12", whether or not it's
+// Returns what contents or an index call the page, such as "xii" or "A-2", whether or not it's
 // printed there. A blank or a plate has no citation.
 pub fn Folio.citation(self) -> Text? {
   claim never panics
@@ -227,10 +233,12 @@ pub fn Folio.citation(self) -> Text? {
 
   if @kind is :blank | :plate { return none }
   number = @number else panic("only a plate has no number")
-  match @style else panic("only a plate has no style") {
+  written = match @style else panic("only a plate has no style") {
     :roman => roman.format(number) else panic("a roman folio's number always has a numeral")
     :arabic => "{number}"
   }
+
+  if @prefix is some(prefix) { prefix.value + written } else { written }
 }
 
 // Where a reference leads. An index is among the book's entries, from 0.

@@ -343,6 +343,66 @@ test "no reference names a roman blank that's counted as 4000" {
   expect follow(book, "4000") == :no_such_page
 }
 
+fn appendix(prefix: Str, pages: Int) -> Run { Run { ..chapter(pages), prefix, restarts: true } }
+
+const manual: List<Run> = [
+  arabic(3),
+  appendix("A-", 3),
+  Run { ..appendix("B-", 2), kind: :blind_opener },
+]
+
+const supplement: List<Run> = [
+  Run { pages: 2, style: :roman, prefix: "S" },
+  Run { ..arabic(2), prefix: "S" },
+  arabic(1),
+]
+
+const illustrated_appendix: List<Run> = [
+  Run { ..arabic(2), prefix: "A-" },
+  Run { ..plates(2), prefix: "P-" },
+  Run { ..arabic(2), prefix: "A-" },
+]
+
+const two_sections = List.filled(2, Run { ..arabic(2), prefix: "§ ", restarts: true })
+
+test "a prefix is part of what a page prints, and of its citation" {
+  expect printed(manual) == ["1", "2", "3", "", "A-1", "A-2", "A-3", "", "", "B-2"]
+  citations = assign(manual).map(folio => folio.citation() else "none")
+  expect citations.join(" ") == "1 2 3 none A-1 A-2 A-3 none B-1 B-2"
+}
+
+test "a blank takes the prefix of the run that it belongs to" {
+  book = assign(manual)
+  expect book[3] == Folio { run: 0, style: :arabic, number: 4, kind: :blank }
+  expect book[7]
+    == Folio { run: 1, style: :arabic, number: 4, prefix: Frozen.of("A-"), kind: :blank }
+}
+
+test "a prefix works in either style, isn't inherited, and doesn't restart the count" {
+  expect printed(supplement) == ["Si", "Sii", "S3", "S4", "5"]
+}
+
+test "a prefix has no effect on plates" {
+  expect printed(illustrated_appendix) == ["A-1", "A-2", "", "", "A-3", "A-4"]
+  expect assign(illustrated_appendix)[2..4] == [plate(1), plate(1)]
+}
+
+test "a prefix is printed exactly as it's given" (prefix: Text) {
+  expect printed(two_sections) == ["§ 1", "§ 2", "§ 1", "§ 2"]
+  expect printed([appendix(prefix, 1)]) == [prefix + "1"]
+}
+
+test "a prefix doesn't move the roman limit" {
+  run = Run { pages: 3999, style: :roman, prefix: "A-" }
+  expect printed([run]).last() == "A-mmmcmxcix"
+  expect verdict([Run { ..run, pages: 4000 }])
+    == "the run at index 0 needs a roman numeral above 3999"
+}
+
+test "a long prefix takes no more memory for having many pages" {
+  expect verdict([appendix("A".repeat(100_000), 1_000_000)]) == "1000000 pages"
+}
+
 // Makes a folio, and returns whether that panicked. Nothing prints it, so only its type can object.
 fn panics(make: concurrent fn() -> Folio) -> Bool {
   sim.allow_panics(1)
@@ -374,6 +434,10 @@ test "a folio that's built by hand has a number and a style just if it isn't a p
   }
 
   expect panics(() => Folio { run: 0, style, number, kind }) == not is_valid
+}
+
+test "a plate that's built by hand panics if it has a prefix" {
+  expect panics(() => Folio { ..plate(0), prefix: Frozen.of("P-") })
 }
 
 fn unblanked(take folio: Folio) -> Folio {
@@ -417,6 +481,7 @@ fn turn_pages(runs: [Run]) -> List<Folio> fails Refusal {
         run: index - 1,
         style: runs[index - 1].style,
         number: counter,
+        prefix: prefix_of_pages(runs[index - 1]),
         kind: :blank,
       })
 
@@ -435,7 +500,8 @@ fn turn_pages(runs: [Run]) -> List<Folio> fails Refusal {
       counter += 1
       if run.style == :roman and counter > 3999 { fail :too_large_for_roman(index) }
       kind: PageKind = if is_hidden { :blind } else { :printed }
-      book.push(Folio { run: index, style: run.style, number: counter, kind })
+      prefix = prefix_of_pages(run)
+      book.push(Folio { run: index, style: run.style, number: counter, prefix, kind })
       if run.kind == :blind_opener { is_hidden = false }
     }
 
@@ -443,6 +509,10 @@ fn turn_pages(runs: [Run]) -> List<Folio> fails Refusal {
   }
 
   book
+}
+
+fn prefix_of_pages(run: Run) -> Frozen<Text>? {
+  if run.prefix == "" { none } else { Frozen.of(run.prefix) }
 }
 
 // A few of the longer runs together land on either side of the roman limit.
@@ -475,6 +545,22 @@ test "a book gets the same folios, or the same refusal, as from the model" (
 data Part { length: FewPages, style: Style, restarts: Bool, opens_on_recto: Bool, kind: RunKind }
 type FewPages = Int where 1 <= it <= 4
 
+// Some of these begin others, and some could be taken for part of a number.
+table Prefix | text: Str {
+  empty      | ""
+  letter     | "A"
+  dashed     | "A-"
+  numbered   | "A-1"
+  digit      | "1"
+  zero       | "0"
+  hundred    | "c"
+  section    | "§ "
+}
+
+fn prefixed_runs(parts: [(Part, Prefix)]) -> List<Run> {
+  parts.map(((part, prefix)) => Run { ..part.run(), prefix: prefix.text })
+}
+
 fn Part.run(self) -> Run {
   Run {
     pages: if @kind == :plates { @length * 2 } else { @length },
@@ -488,6 +574,16 @@ fn Part.run(self) -> Run {
 test "a book of short runs gets the same folios as from the model" (parts: [Part; 8]) {
   runs = parts.map(part => part.run())
   expect assign(runs) == turn_pages(runs)
+}
+
+test "a book with prefixes gets the same folios as from the model" (parts: [(Part, Prefix); 8]) {
+  runs = prefixed_runs(parts)
+  expect assign(runs) == turn_pages(runs)
+}
+
+test "giving runs prefixes changes nothing else about their pages" (parts: [(Part, Prefix); 8]) {
+  expect assign(prefixed_runs(parts)).map(folio => Folio { ..folio, prefix: none })
+    == assign(parts.map(((part, _)) => part.run()))
 }
 
 test "making pages blind changes nothing else about them" (parts: [Part; 8]) {
