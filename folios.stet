@@ -243,13 +243,13 @@ pub fn Folio.citation(self) -> Text? {
 
 // Where a reference leads. An index is among the book's entries, from 0.
 pub type Destination =
-  | not_a_folio  // The text is neither a canonical numeral, nor digits that don't begin with 0.
+  | not_a_folio  // The text isn't a folio, either alone or after one of the book's prefixes.
   | page(Size)  // Exactly one page has that citation.
   | ambiguous(List<Size>)  // Several pages have it, and these are all of them, in order.
-  | blank  // No page has it, but a blank has that number in that style, so it's probably stale.
+  | blank  // No page has it, but a blank would if it printed, so it's probably stale.
   | no_such_page
 
-// Follows a reference, such as "xii" or "12", in a book that `assign` has numbered.
+// Follows a reference, such as "xii" or "A-2", in a book that `assign` has numbered.
 pub fn follow(book: [Folio], reference: Str) -> Destination {
   claim never panics
   claim (result is :not_a_folio) == not is_folio(reference.bytes)
@@ -277,20 +277,8 @@ pub fn follow(book: [Folio], reference: Str) -> Destination {
     every folio in book { not is_number_of(folio, reference.bytes) }
   }
 
-  style: Style = if is_arabic_folio(reference) { :arabic } else { :roman }
-  number = match style {
-    :roman => roman.parse(reference) else return :not_a_folio
-    // Digits that don't fit in an Int are still a folio, though no page can have it.
-    :arabic => reference.to_int() else return :no_such_page
-  }
-
-  // Comparing numbers and styles is as good as comparing text.
-  prove every folio in book {
-    is_number_of(folio, reference.bytes) == (folio.number == number and folio.style == style)
-  } by {
-    if style == :arabic { digits_write_back(reference.bytes) }
-  }
-
+  plain = read_folio(reference)
+  var after_prefix: Reading? = none, can_be_read = plain is not none
   var pages = List<Size>(), has_blank = false
   for at, folio in book {
     invariant every page in pages { page < at and is_cited_as(book[page], reference.bytes) }
@@ -302,16 +290,42 @@ pub fn follow(book: [Folio], reference: Str) -> Destination {
       book[page].kind == :blank and is_number_of(book[page], reference.bytes)
     }
 
-    if folio.number == number and folio.style == style {
+    // The text alone can't say where a prefix ends, since "11" may be page 1 with the prefix "1".
+    // So the reference is read again wherever a new prefix begins.
+    if folio.prefix is some(prefix) and folio.prefix != book.get(at - 1)?.prefix {
+      after_prefix = read_folio_after(prefix.value, reference)
+      if after_prefix is not none { can_be_read = true }
+    }
+
+    if folio.agrees_with(if folio.prefix is none { plain } else { after_prefix }) {
       if folio.kind == :blank { has_blank = true } else { pages.push(at) }
     }
   }
 
+  if not can_be_read { return :not_a_folio }
   match pages.size {
     0 => if has_blank { :blank } else { :no_such_page }
     1 => :page(pages[0])
     else => :ambiguous(pages)
   }
+}
+
+// What a folio's text says. Digits that don't fit in an Int are still a folio, but give no number.
+data Reading { style: Style, number: Int? }
+
+fn Folio.agrees_with(self, reading: Reading?) -> Bool {
+  reading is some(wanted) and @number == wanted.number and @style == wanted.style
+}
+
+// Reads the rest of a reference, or returns none if it isn't this prefix and then a folio.
+fn read_folio_after(prefix: Str, reference: Str) -> Reading? {
+  read_folio(try reference.strip_prefix(prefix))
+}
+
+// Reads a canonical numeral, or digits that don't begin with 0. Any other text gives none.
+fn read_folio(text: Str) -> Reading? {
+  if is_arabic_folio(text) { return Reading { style: :arabic, number: text.to_int() } }
+  Reading { style: :roman, number: try roman.parse(text) }
 }
 
 fn is_arabic_folio(text: Str) -> Bool {

@@ -403,6 +403,60 @@ test "a long prefix takes no more memory for having many pages" {
   expect verdict([appendix("A".repeat(100_000), 1_000_000)]) == "1000000 pages"
 }
 
+test "a reference with a prefix gets the same answers as any other" {
+  book = assign(manual)
+  expect follow(book, "2") == :page(1)
+  expect follow(book, "A-2") == :page(5)
+  expect follow(book, "B-1") == :page(8)
+  expect follow(book, each("4", "A-4")) == :blank
+  expect follow(book, each("A-5", "B-3", "A-ii", "A-" + "9".repeat(30))) == :no_such_page
+  expect follow(assign(two_sections), "§ 2") == :ambiguous([1, 3])
+}
+
+test "only one of the book's prefixes, exactly, can go directly before a folio" {
+  expect follow(assign(manual), each("C-1", "a-1", "A1", "A-", "A-01", "A- 1", "A-B-1", "A-iiii"))
+    == :not_a_folio
+}
+
+test "a reference never finds a page with another prefix" {
+  book = assign(supplement)
+  expect follow(book, "Sii") == :page(1)
+  expect follow(book, "5") == :page(4)
+  expect follow(book, each("ii", "3", "S5")) == :no_such_page
+}
+
+test "a folio needs no prefix, even if every page has one" {
+  expect follow(assign(two_sections), each("2", "ii")) == :no_such_page
+}
+
+test "a prefix that only plates ask for isn't one of the book's" {
+  book = assign(illustrated_appendix)
+  expect follow(book, "A-3") == :page(4)
+  expect follow(book, "P-1") == :not_a_folio
+}
+
+test "pages that read alike are ambiguous, wherever their prefixes end" {
+  expect follow(assign([arabic(12), appendix("1", 2)]), "11") == :ambiguous([10, 12])
+  expect follow(assign([appendix("A-", 12), appendix("A-1", 2)]), "A-11") == :ambiguous([10, 12])
+
+  tenth = Run { ..appendix("x", 2), style: :roman }
+  expect follow(assign([Run { pages: 12, style: :roman }, tenth]), "xi") == :ambiguous([10, 12])
+}
+
+test "a page comes before a blank that would read alike" {
+  expect follow(assign([arabic(11), appendix("1", 2)]), "12") == :page(13)
+  expect follow(assign([arabic(11), appendix("1", 1)]), "12") == :blank
+}
+
+test "a citation leads back, even if its prefix looks like part of a number" {
+  prefix = each("0", "-", "+", "i", "9".repeat(30))
+  expect follow(assign([appendix(prefix, 2)]), prefix + "2") == :page(1)
+}
+
+test "a citation leads back, whatever its prefix" (prefix: Text) {
+  expect follow(assign([appendix(prefix, 2)]), prefix + "2") == :page(1)
+}
+
 // Makes a folio, and returns whether that panicked. Nothing prints it, so only its type can object.
 fn panics(make: concurrent fn() -> Folio) -> Bool {
   sim.allow_panics(1)
@@ -643,6 +697,24 @@ test "every folio leads where it does in the model" (parts: [Part; 8]) {
     numeral = roman.format(number) else panic("a short book's numbers all have numerals")
     expect follow(book, numeral) == look_up(book, numeral)
     expect follow(book, "{number}") == look_up(book, "{number}")
+  }
+}
+
+test "every prefixed folio leads where it does in the model" (parts: [(Part, Prefix); 6]) {
+  runs = prefixed_runs(parts)
+  book = assign(runs)
+  prefixes: List<Text> = [""] + runs.filter(run => run.kind != :plates).map(run => run.prefix)
+  for prefix in Prefix.all {
+    for number in 1..=book.size + 1 {
+      numeral = roman.format(number) else panic("a short book's numbers all have numerals")
+      for reference in ["{prefix.text}{numeral}", "{prefix.text}{number}"] {
+        is_folio = prefixes.any(
+          known => reference.strip_prefix(known) is some(rest) and follow([], rest) != :not_a_folio
+        )
+        expect follow(book, reference)
+          == if is_folio { look_up(book, reference) } else { :not_a_folio }
+      }
+    }
   }
 }
 
