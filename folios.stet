@@ -72,6 +72,7 @@ pub type Refusal =
   | restarting_plates(Size)
   | too_large_for_roman(Size)
   | too_long(Size)
+  | false_numeral(Size)
 
 Refusal is Shown {
   fn text(self) -> Text {
@@ -81,6 +82,7 @@ Refusal is Shown {
         | :restarting_plates(run)
         | :too_large_for_roman(run)
         | :too_long(run)
+        | :false_numeral(run)
       and result.bytes.starts_with("the run at index ".bytes + signed_decimal(run) + " ".bytes)
 
     match self {
@@ -90,6 +92,8 @@ Refusal is Shown {
       :too_large_for_roman(run) =>
         "the run at index {run} needs a roman numeral above {roman.largest}"
       :too_long(run) => "the run at index {run} takes the book past {max_pages} pages"
+      :false_numeral(run) =>
+        "the run at index {run} has a prefix that makes a roman numeral that isn't canonical"
     }
   }
 }
@@ -177,6 +181,12 @@ pub fn assign(runs: [Run]) -> List<Folio> fails Refusal {
     // The blank is already counted, so a run answers for the one that it asked for.
     if run.pages > max_pages - folios.size { fail :too_long(index) }
 
+    if not is_plates
+        and run.style == :roman
+        and makes_false_numeral(run.prefix, counted + 1, counted + run.pages) {
+      fail :false_numeral(index)
+    }
+
     prefix = if is_plates or run.prefix.is_empty() { none } else { some(Frozen.of(run.prefix)) }
     spec before = folios
     folios.reserve(run.pages)
@@ -203,6 +213,23 @@ pub fn assign(runs: [Run]) -> List<Folio> fails Refusal {
 
   folios
 }
+
+// Returns whether a prefix would run into one of these pages' numerals, and make a false one such
+// as "iiii" or "vx". A citation has to lead back to its page, and a false numeral must never lead
+// to one.
+fn makes_false_numeral(prefix: Str, first: Int, last: Int) -> Bool {
+  require 1 <= first <= last <= roman.largest
+
+  if prefix.is_empty() or not prefix.bytes.all(byte => is_roman_letter(byte)) { return false }
+  for number in first..=last {
+    numeral = roman.format(number) else panic("a roman page's number always has a numeral")
+    if roman.parse(prefix + numeral) is none { return true }
+  }
+
+  false
+}
+
+fn is_roman_letter(byte: u8) -> Bool { byte is 'i' | 'v' | 'x' | 'l' | 'c' | 'd' | 'm' }
 
 // Returns the kind of a run's page, where its first page is 0.
 table page_kind(run: RunKind, page: Int) -> PageKind {

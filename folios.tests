@@ -75,6 +75,8 @@ test "a refusal's words name the run at fault and its reason, wherever it is" (i
     == "the run at index {index} needs a roman numeral above 3999"
   expect verdict(before + [arabic(1_000_001), arabic(0)])
     == "the run at index {index} takes the book past 1000000 pages"
+  expect verdict(before + [roman_appendix("i", 3), arabic(0)])
+    == "the run at index {index} has a prefix that makes a roman numeral that isn't canonical"
 }
 
 fn chapter(pages: Int) -> Run { Run { pages, style: :arabic, opens_on_recto: true } }
@@ -345,6 +347,10 @@ test "no reference names a roman blank that's counted as 4000" {
 
 fn appendix(prefix: Str, pages: Int) -> Run { Run { ..chapter(pages), prefix, restarts: true } }
 
+fn roman_appendix(prefix: Str, pages: Int) -> Run {
+  Run { ..appendix(prefix, pages), style: :roman }
+}
+
 const manual: List<Run> = [
   arabic(3),
   appendix("A-", 3),
@@ -438,9 +444,8 @@ test "a prefix that only plates ask for isn't one of the book's" {
 test "pages that read alike are ambiguous, wherever their prefixes end" {
   expect follow(assign([arabic(12), appendix("1", 2)]), "11") == :ambiguous([10, 12])
   expect follow(assign([appendix("A-", 12), appendix("A-1", 2)]), "A-11") == :ambiguous([10, 12])
-
-  tenth = Run { ..appendix("x", 2), style: :roman }
-  expect follow(assign([Run { pages: 12, style: :roman }, tenth]), "xi") == :ambiguous([10, 12])
+  expect follow(assign([roman_appendix("", 12), roman_appendix("x", 2)]), "xi")
+    == :ambiguous([10, 12])
 }
 
 test "a page comes before a blank that would read alike" {
@@ -455,6 +460,41 @@ test "a citation leads back, even if its prefix looks like part of a number" {
 
 test "a citation leads back, whatever its prefix" (prefix: Text) {
   expect follow(assign([appendix(prefix, 2)]), prefix + "2") == :page(1)
+}
+
+test "a book is refused if a prefix would give a page a false numeral" {
+  kind = each(RunKind.ordinary, RunKind.blind, RunKind.blind_opener)
+  expect assign([Run { ..roman_appendix("i", 3), kind }]) fails :false_numeral(0)
+  expect assign([
+    arabic(9),
+    Run { pages: 1, style: :roman, prefix: "v", kind },
+  ]) fails :false_numeral(1)
+
+  // Only the last page would have one, which is "xxxx".
+  expect assign([roman_appendix("x", 30)]) fails :false_numeral(0)
+
+  // Only the first page would, since xcix makes "xxcix" but c makes "xc".
+  expect assign([arabic(98), Run { pages: 2, style: :roman, prefix: "x" }]) fails :false_numeral(1)
+}
+
+test "a prefix of roman letters is accepted if it makes no false numeral" {
+  expect printed([roman_appendix("i", 2)]) == ["ii", "iii"]
+  expect printed([roman_appendix("x", 29)]).last() == "xxxix"
+  expect printed([roman_appendix("i-", 3)]).last() == "i-iii"
+  expect printed([roman_appendix("I", 3)]).last() == "Iiii"
+  expect printed([appendix("iiii", 1)]) == ["iiii1"]
+  expect assign([Run { ..plates(4), style: :roman, prefix: "i" }]).size == 4
+}
+
+test "a blank may count as a false numeral, since no reader is sent to it" {
+  expect follow(assign([roman_appendix("v", 3), chapter(1)]), "viv") == :blank
+}
+
+test "a false numeral is the last of a run's reasons" {
+  expect assign([roman_appendix("i", 0)]) fails :no_pages(0)
+  expect assign([roman_appendix("i", each(4000, Int.max_value()))]) fails :too_large_for_roman(0)
+  expect assign([arabic(999_998), roman_appendix("i", 3)]) fails :too_long(1)
+  expect assign([roman_appendix("i", 3), arabic(1_000_000)]) fails :false_numeral(0)
 }
 
 // Makes a folio, and returns whether that panicked. Nothing prints it, so only its type can object.
@@ -560,10 +600,22 @@ fn turn_pages(runs: [Run]) -> List<Folio> fails Refusal {
     }
 
     if book.size > 1_000_000 { fail :too_long(index) }
+
+    if run.prefix != "" and book.last_items(run.pages).any(folio => has_false_numeral_on(folio)) {
+      fail :false_numeral(index)
+    }
   }
 
   book
 }
+
+fn has_false_numeral_on(folio: Folio) -> Bool {
+  folio.citation() is some(text)
+    and text.trim_chars(roman_letters) == ""
+    and roman.parse(text) is none
+}
+
+const roman_letters = ascii_set("ivxlcdm")
 
 fn prefix_of_pages(run: Run) -> Frozen<Text>? {
   if run.prefix == "" { none } else { Frozen.of(run.prefix) }
@@ -599,7 +651,8 @@ test "a book gets the same folios, or the same refusal, as from the model" (
 data Part { length: FewPages, style: Style, restarts: Bool, opens_on_recto: Bool, kind: RunKind }
 type FewPages = Int where 1 <= it <= 4
 
-// Some of these begin others, and some could be taken for part of a number.
+// Some of these begin others, and some look like part of a number. None makes a false numeral in a
+// short book.
 table Prefix | text: Str {
   empty      | ""
   letter     | "A"
@@ -633,6 +686,17 @@ test "a book of short runs gets the same folios as from the model" (parts: [Part
 test "a book with prefixes gets the same folios as from the model" (parts: [(Part, Prefix); 8]) {
   runs = prefixed_runs(parts)
   expect assign(runs) == turn_pages(runs)
+}
+
+type RomanWord = i | v | x | l | c | d | m | ix | xl | cm | mmm | mid | vile
+
+test "a book with prefixes of roman letters is refused just where the model refuses it" (
+  parts: [(Part, RomanWord); 4],
+) {
+  runs = parts.map(((part, word)) => Run { ..part.run(), prefix: word.name })
+  for size in 0..=runs.size {
+    expect outcome(() => assign(runs[..size])) == outcome(() => turn_pages(runs[..size]))
+  }
 }
 
 test "giving runs prefixes changes nothing else about their pages" (parts: [(Part, Prefix); 8]) {

@@ -55,7 +55,8 @@ pub proof fn runs_before_a_refusal_are_accepted(runs: [Run]) {
       | :odd_plates(index)
       | :restarting_plates(index)
       | :too_large_for_roman(index)
-      | :too_long(index) {
+      | :too_long(index)
+      | :false_numeral(index) {
     index < runs.size and folios.assign(runs[..index]) succeeds
   }
 }
