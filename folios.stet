@@ -124,6 +124,15 @@ pub fn assign(runs: [Run]) -> List<Folio> fails Refusal {
     is_first_at_fault(runs, index)
       and is_well_formed(runs[index])
       and not lacks_numeral(runs, index)
+      and page_count(runs[..index + 1]) > 1_000_000
+  }
+
+  claim if fails :false_numeral(index) {
+    is_first_at_fault(runs, index)
+      and is_well_formed(runs[index])
+      and not lacks_numeral(runs, index)
+      and page_count(runs[..index + 1]) <= 1_000_000
+      and has_false_numeral(runs, index)
   }
 
   claim if succeeds {
@@ -132,6 +141,7 @@ pub fn assign(runs: [Run]) -> List<Folio> fails Refusal {
 
   claim if succeeds { is_in_order(result, runs) and counts_up(result, runs) }
   claim if succeeds { has_right_kinds(result, runs) and plates_are_leaves(result) }
+  claim if succeeds { has_right_prefixes(result, runs) }
   claim if succeeds { last_counted(result) == last_number(runs) }
   claim if succeeds {
     every at, folio in result { folio.number == number_at(runs, at) }
@@ -196,6 +206,7 @@ pub fn assign(runs: [Run]) -> List<Folio> fails Refusal {
         folio = folios[before.size + done]
         folio.run == index
           and folio.kind == page_kind(run.kind, done)
+          and folio.prefix == prefix
           and (is_plates or (folio.style == run.style and folio.number == counted + done + 1))
       }
 
@@ -219,6 +230,9 @@ pub fn assign(runs: [Run]) -> List<Folio> fails Refusal {
 // to one.
 fn makes_false_numeral(prefix: Str, first: Int, last: Int) -> Bool {
   require 1 <= first <= last <= roman.largest
+
+  claim result
+    == any number in first..=last { is_false_numeral(prefix.bytes + roman.numeral(number)) }
 
   if prefix.is_empty() or not prefix.bytes.all(byte => is_roman_letter(byte)) { return false }
   for number in first..=last {
@@ -279,7 +293,7 @@ pub type Destination =
 // Follows a reference, such as "xii" or "A-2", in a book that `assign` has numbered.
 pub fn follow(book: [Folio], reference: Str) -> Destination {
   claim never panics
-  claim (result is :not_a_folio) == not is_folio(reference.bytes)
+  claim (result is :not_a_folio) == not is_reference(book, reference.bytes)
   claim if result is :page(found) {
     found < book.size
       and every at, folio in book { is_cited_as(folio, reference.bytes) == (at == found) }
@@ -308,6 +322,11 @@ pub fn follow(book: [Folio], reference: Str) -> Destination {
   var after_prefix: Reading? = none, can_be_read = plain is not none
   var pages = List<Size>(), has_blank = false
   for at, folio in book {
+    invariant can_be_read == is_reference(book[..at], reference.bytes)
+    invariant if book.get(at - 1) is some(last) and last.prefix is not none {
+      is_reading_of(after_prefix, prefix_of(last), reference.bytes)
+    }
+
     invariant every page in pages { page < at and is_cited_as(book[page], reference.bytes) }
     invariant every page in 0..at {
       if is_cited_as(book[page], reference.bytes) { pages.has(page) }
@@ -346,12 +365,20 @@ fn Folio.agrees_with(self, reading: Reading?) -> Bool {
 
 // Reads the rest of a reference, or returns none if it isn't this prefix and then a folio.
 fn read_folio_after(prefix: Str, reference: Str) -> Reading? {
+  claim is_reading_of(result, prefix.bytes, reference.bytes)
+
   read_folio(try reference.strip_prefix(prefix))
 }
 
 // Reads a canonical numeral, or digits that don't begin with 0. Any other text gives none.
 fn read_folio(text: Str) -> Reading? {
-  if is_arabic_folio(text) { return Reading { style: :arabic, number: text.to_int() } }
+  claim is_reading_of(result, [], text.bytes)
+
+  if is_arabic_folio(text) {
+    proof digits_write_back(text.bytes)
+    return Reading { style: :arabic, number: text.to_int() }
+  }
+
   Reading { style: :roman, number: try roman.parse(text) }
 }
 
@@ -373,11 +400,32 @@ proof fn digits_write_back(text: [u8]) {
 
 // The claims above are written in terms of these definitions, which are never compiled.
 
-// The text is this entry's number, written in its style.
+// The text is this entry's prefix, and then its number in its style.
 spec fn is_number_of(folio: Folio, text: [u8]) -> Bool {
-  folio.number is some(number) and folio.style is some(style) and match style {
-    :roman => number <= 3999 and text == roman.numeral(number)
-    :arabic => text == signed_decimal(number)
+  folio.number is some(number)
+    and folio.style is some(style)
+    and is_written_as(prefix_of(folio), number, style, text)
+}
+
+spec fn is_written_as(prefix: [u8], number: Int, style: Style, text: [u8]) -> Bool {
+  match style {
+    :roman => number <= 3999 and text == prefix + roman.numeral(number)
+    :arabic => text == prefix + signed_decimal(number)
+  }
+}
+
+spec fn prefix_of(folio: Folio) -> [u8] {
+  if folio.prefix is some(prefix) { prefix.value.bytes } else { [] }
+}
+
+// There's a reading just if the text is this prefix and then a folio, and comparing a number and a
+// style with it is as good as comparing text.
+spec fn is_reading_of(reading: Reading?, prefix: [u8], text: [u8]) -> Bool {
+  (reading is not none) == is_folio_after(prefix, text) and every number in 1..=Int.max_value() {
+    is_written_as(prefix, number, :roman, text)
+        == (reading is some(r) and r.style == :roman and r.number == number)
+      and is_written_as(prefix, number, :arabic, text)
+        == (reading is some(r) and r.style == :arabic and r.number == number)
   }
 }
 
@@ -386,9 +434,29 @@ spec fn is_cited_as(folio: Folio, text: [u8]) -> Bool {
   folio.kind is :printed | :blind and is_number_of(folio, text)
 }
 
+// The text is a folio, either alone or after a prefix that one of the book's entries has.
+spec fn is_reference(book: [Folio], text: [u8]) -> Bool {
+  is_folio(text) or any folio in book { is_folio_after(prefix_of(folio), text) }
+}
+
+spec fn is_folio_after(prefix: [u8], text: [u8]) -> Bool {
+  prefix.size <= text.size and text[..prefix.size] == prefix and is_folio(text[prefix.size..])
+}
+
 // The text is a canonical numeral, or ASCII digits alone that don't begin with 0.
-spec fn is_folio(text: [u8]) -> Bool {
-  (any number in 1..=3999 { text == roman.numeral(number) }) or is_digits(text)
+spec fn is_folio(text: [u8]) -> Bool { is_numeral(text) or is_digits(text) }
+
+spec fn is_numeral(text: [u8]) -> Bool {
+  any number in 1..=3999 { text == roman.numeral(number) }
+}
+
+// The text has only roman letters, but isn't a canonical numeral.
+spec fn is_false_numeral(text: [u8]) -> Bool {
+  has_only_roman_letters(text) and not is_numeral(text)
+}
+
+internal spec fn has_only_roman_letters(text: [u8]) -> Bool {
+  every byte in text { byte is 'i' | 'v' | 'x' | 'l' | 'c' | 'd' | 'm' }
 }
 
 spec fn is_digits(text: [u8]) -> Bool {
@@ -408,6 +476,15 @@ spec fn is_in_order(folios: [Folio], runs: [Run]) -> Bool {
   (every folio in folios {
     folio.run < runs.size and (folio.kind == :plate or folio.style == runs[folio.run].style)
   }) and every at in 1..folios.size { folios[at - 1].run <= folios[at].run }
+}
+
+// Each entry has the prefix of its run. It's none for a plate, or if the run's is empty.
+spec fn has_right_prefixes(folios: [Folio], runs: [Run]) -> Bool {
+  every folio in folios {
+    runs.get(folio.run) is some(run)
+      and (folio.prefix is none) == (folio.kind == :plate or run.prefix.is_empty())
+      and (folio.kind == :plate or prefix_of(folio) == run.prefix.bytes)
+  }
 }
 
 // The book's first counted page is 1, and so is that of a run that restarts. Any other adds exactly
@@ -477,12 +554,13 @@ spec fn opened_run(folios: [Folio], runs: [Run], at: Int) -> Run? {
 }
 
 // A run has to be well formed, and needs a numeral if it's roman. It has to end within the longest
-// book.
+// book, and give no page a false numeral.
 spec fn can_number(runs: [Run], index: Int) -> Bool {
   runs.get(index) is some(run)
     and is_well_formed(run)
     and not lacks_numeral(runs, index)
     and page_count(runs[..index + 1]) <= 1_000_000
+    and not has_false_numeral(runs, index)
 }
 
 // Nothing is wrong with the run by itself.
@@ -499,6 +577,16 @@ spec fn lacks_numeral(runs: [Run], index: Int) -> Bool {
     and run.kind != :plates
     and run.style == :roman
     and last_number(runs[..index + 1]) > 3999
+}
+
+// The run at this index is numbered in roman, and its prefix would give a page a false numeral.
+spec fn has_false_numeral(runs: [Run], index: Int) -> Bool {
+  runs.get(index) is some(run) and run.kind != :plates and run.style == :roman and {
+    last = last_number(runs[..index + 1])
+    any number in last - run.pages + 1..=last {
+      is_false_numeral(run.prefix.bytes + roman.numeral(number))
+    }
+  }
 }
 
 // The run at this index can't be numbered, and all those before it can.

@@ -6,12 +6,14 @@ must be proved
 import ./folios { Folio, Run }
 import ./roman
 
-// A reader who parses a printed folio gets the number of that page.
+// A reader who takes off any prefix, and parses the rest of a printed folio, gets the number of
+// that page.
 pub proof fn printed_folio_reads_back(folio: Folio) {
   require folio.kind == :printed
 
-  claim if folio.style == :roman { roman.parse(folio.printed()) == folio.number }
-  claim if folio.style == :arabic { folio.printed().to_int() == folio.number }
+  claim folio.printed().strip_prefix(if folio.prefix is some(prefix) { prefix.value } else { "" })
+      is some(rest)
+    and folio.number == if folio.style == :roman { roman.parse(rest) } else { rest.to_int() }
 }
 
 // Unless a later run restarts, no number comes twice, so a cross-reference can't mean two pages.
@@ -141,7 +143,7 @@ pub proof fn reference_never_misleads(book: [Folio], reference: Str, at: Size) {
 pub proof fn plate_has_no_number(folio: Folio) {
   require folio.kind == :plate
 
-  claim folio.number is none and folio.style is none
+  claim folio.number is none and folio.style is none and folio.prefix is none
   claim folio.citation() is none and folio.printed().is_empty()
 }
 
