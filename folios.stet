@@ -141,7 +141,10 @@ pub fn assign(runs: [Run]) -> List<Folio> fails Refusal {
 
   claim if succeeds { is_in_order(result, runs) and counts_up(result, runs) }
   claim if succeeds { has_right_kinds(result, runs) and plates_are_leaves(result) }
-  claim if succeeds { has_right_prefixes(result, runs) }
+  claim if succeeds {
+    has_right_prefixes(result, runs) and cites_no_false_numeral(result)
+  }
+
   claim if succeeds { last_counted(result) == last_number(runs) }
   claim if succeeds {
     every at, folio in result { folio.number == number_at(runs, at) }
@@ -430,7 +433,7 @@ spec fn is_reading_of(reading: Reading?, prefix: [u8], text: [u8]) -> Bool {
 }
 
 // The entry is a page that can be cited, and the text is its citation.
-spec fn is_cited_as(folio: Folio, text: [u8]) -> Bool {
+internal spec fn is_cited_as(folio: Folio, text: [u8]) -> Bool {
   folio.kind is :printed | :blind and is_number_of(folio, text)
 }
 
@@ -451,7 +454,7 @@ spec fn is_numeral(text: [u8]) -> Bool {
 }
 
 // The text has only roman letters, but isn't a canonical numeral.
-spec fn is_false_numeral(text: [u8]) -> Bool {
+internal spec fn is_false_numeral(text: [u8]) -> Bool {
   has_only_roman_letters(text) and not is_numeral(text)
 }
 
@@ -484,6 +487,15 @@ spec fn has_right_prefixes(folios: [Folio], runs: [Run]) -> Bool {
     runs.get(folio.run) is some(run)
       and (folio.prefix is none) == (folio.kind == :plate or run.prefix.is_empty())
       and (folio.kind == :plate or prefix_of(folio) == run.prefix.bytes)
+  }
+}
+
+// No page's prefix and numeral run together into a false numeral.
+spec fn cites_no_false_numeral(folios: [Folio]) -> Bool {
+  every folio in folios {
+    if folio.kind != :blank and folio.style == :roman and folio.number is some(number) {
+      not is_false_numeral(prefix_of(folio) + roman.numeral(number))
+    }
   }
 }
 
