@@ -133,6 +133,7 @@ pub fn assign(runs: [Run]) -> List<Folio> fails Refusal {
       and not lacks_numeral(runs, index)
       and page_count(runs[..index + 1]) <= 1_000_000
       and has_false_numeral(runs, index)
+      and not runs[index].prefix.is_empty()
   }
 
   claim if succeeds {
@@ -148,6 +149,10 @@ pub fn assign(runs: [Run]) -> List<Folio> fails Refusal {
   claim if succeeds { last_counted(result) == last_number(runs) }
   claim if succeeds {
     every at, folio in result { folio.number == number_at(runs, at) }
+  }
+
+  claim if succeeds {
+    every at, folio in result { folio.kind == kind_at(runs, at) }
   }
 
   claim if succeeds {
@@ -447,7 +452,7 @@ spec fn is_folio_after(prefix: [u8], text: [u8]) -> Bool {
 }
 
 // The text is a canonical numeral, or ASCII digits alone that don't begin with 0.
-spec fn is_folio(text: [u8]) -> Bool { is_numeral(text) or is_digits(text) }
+internal spec fn is_folio(text: [u8]) -> Bool { is_numeral(text) or is_digits(text) }
 
 spec fn is_numeral(text: [u8]) -> Bool {
   any number in 1..=3999 { text == roman.numeral(number) }
@@ -632,6 +637,22 @@ internal spec fn number_at(runs: [Run], at: Int) -> Int? {
   if at < before { return number_at(earlier, at) }
   if at < before + blanks_before(last, before) { return last_number(earlier) + 1 }
   if last.kind == :plates { none } else { last_number(runs) - (page_count(runs) - 1 - at) }
+}
+
+// What kind of page is at this position of such a book.
+internal spec fn kind_at(runs: [Run], at: Int) -> PageKind? {
+  last = runs.last() else return none
+  earlier = runs[..runs.size - 1]
+  before = page_count(earlier)
+  opening = before + blanks_before(last, before)
+  if at < before { return kind_at(earlier, at) }
+  if at < opening { return :blank }
+  if last.kind == :plates { return :plate }
+  if last.kind == :blind or (last.kind == :blind_opener and at == opening) {
+    :blind
+  } else {
+    :printed
+  }
 }
 
 spec fn blanks_before(run: Run, pages_before: Int) -> Int {

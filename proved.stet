@@ -208,7 +208,7 @@ pub proof fn blind_pages_change_no_number(runs: [Run], blinded: [Run]) {
   blindness_is_not_counted(runs, blinded)
 }
 
-// This and the two lemmas like it below compare the books one run at a time.
+// This and the three lemmas like it below compare the books one run at a time.
 proof fn blindness_is_not_counted(runs: [Run], blinded: [Run]) {
   require differ_only_in_blindness(runs, blinded)
 
@@ -220,6 +220,59 @@ proof fn blindness_is_not_counted(runs: [Run], blinded: [Run]) {
 
   if runs.size > 0 {
     blindness_is_not_counted(runs[..runs.size - 1], blinded[..runs.size - 1])
+  }
+}
+
+spec fn differ_only_in_prefixes(runs: [Run], others: [Run]) -> Bool {
+  runs.size == others.size
+    and every index, run in runs { others[index] == Run { ..run, prefix: others[index].prefix } }
+}
+
+// Giving runs prefixes leaves every number and kind where it was, and so on the same side.
+pub proof fn prefixes_change_no_page(runs: [Run], prefixed: [Run]) {
+  require differ_only_in_prefixes(runs, prefixed)
+
+  claim if folios.assign(runs) returns book and folios.assign(prefixed) returns other {
+    other.size == book.size and every at, folio in book {
+      other[at].number == folio.number and other[at].kind == folio.kind
+    }
+  }
+
+  prefixes_are_not_counted(runs, prefixed)
+}
+
+proof fn prefixes_are_not_counted(runs: [Run], prefixed: [Run]) {
+  require differ_only_in_prefixes(runs, prefixed)
+
+  claim folios.page_count(runs) == folios.page_count(prefixed)
+  claim folios.last_number(runs) == folios.last_number(prefixed)
+  claim every at in 0..folios.page_count(runs) {
+    folios.number_at(runs, at) == folios.number_at(prefixed, at)
+      and folios.kind_at(runs, at) == folios.kind_at(prefixed, at)
+  }
+
+  if runs.size > 0 {
+    prefixes_are_not_counted(runs[..runs.size - 1], prefixed[..runs.size - 1])
+  }
+}
+
+// A prefix such as "A-" or "S" is never at fault, and nor is any prefix of an arabic run.
+pub proof fn only_roman_letters_are_refused(runs: [Run]) {
+  claim if folios.assign(runs) fails :false_numeral(index) {
+    runs[index].style == :roman
+      and not runs[index].prefix.is_empty()
+      and folios.has_only_roman_letters(runs[index].prefix.bytes)
+  }
+}
+
+// A designer who gives no prefix never meets one, in a refusal, on a page or in a reference.
+pub proof fn book_without_prefixes_has_none(runs: [Run], reference: Str) {
+  require every run in runs { run.prefix.is_empty() }
+
+  claim not (folios.assign(runs) fails :false_numeral(_))
+  claim if folios.assign(runs) returns book {
+    (every folio in book { folio.prefix is none })
+      and (folios.follow(book, reference) is :not_a_folio) == not folios.is_folio(reference.bytes)
   }
 }
 
