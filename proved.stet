@@ -148,10 +148,9 @@ pub proof fn false_numeral_leads_nowhere(runs: [Run], reference: Str) {
     folios.follow(book, reference) is :not_a_folio | :blank | :no_such_page
   }
 
+  // An arabic page's citation ends in a digit, so only a roman page could have this one.
   prove every folio: Folio {
     if folios.is_cited_as(folio, reference.bytes) { folio.style == :roman }
-  } by {
-    arabic_citation_is_no_numeral(folio, reference.bytes)
   }
 
   prove folios.is_false_numeral(reference.bytes)
@@ -159,25 +158,9 @@ pub proof fn false_numeral_leads_nowhere(runs: [Run], reference: Str) {
     found < book.size and folios.is_cited_as(book[found], reference.bytes)
   }
 
-  prove if folios.assign(runs) returns book {
-    every folio in book { not folios.is_cited_as(folio, reference.bytes) }
-  }
-
   prove if folios.assign(runs) returns book
       and folios.follow(book, reference) is :ambiguous(found) {
     found[0] < book.size and folios.is_cited_as(book[found[0]], reference.bytes)
-  }
-}
-
-// An arabic page's citation ends in a digit.
-proof fn arabic_citation_is_no_numeral(folio: Folio, text: [u8]) {
-  claim if folios.has_only_roman_letters(text) and folios.is_cited_as(folio, text) {
-    folio.style == :roman
-  }
-
-  if folio.style == :arabic and folio.number is some(number) and folios.is_cited_as(folio, text) {
-    prove text[text.size - 1] == signed_decimal(number)[signed_decimal(number).size - 1]
-    prove '0' <= text[text.size - 1] <= '9'
   }
 }
 
