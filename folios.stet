@@ -64,6 +64,25 @@ pub data Folio {
     kind == :plate and style is none and prefix is none
   }
 
+// Another package can't print a record that holds text, unless it's Shown. So these print a run and
+// an entry by their fields, as Stet would, and leave out a prefix that isn't there.
+Run is Shown {
+  fn text(self) -> Text {
+    prefix = if @prefix.is_empty() { "" } else { ", prefix: \"{@prefix}\"" }
+    options = "restarts: {@restarts}, opens_on_recto: {@opens_on_recto}, kind: {@kind}"
+    "Run \{ pages: {@pages}, style: {@style}, {options}{prefix} }"
+  }
+}
+
+Folio is Shown {
+  fn text(self) -> Text {
+    number = if @number is some(counted) { "some({counted})" } else { "none" }
+    prefix = if @prefix is some(text) { ", prefix: some(\"{text}\")" } else { "" }
+    style = if @style is some(chosen) { "some({chosen})" } else { "none" }
+    "Folio \{ run: {@run}, number: {number}{prefix}, style: {style}, kind: {@kind} }"
+  }
+}
+
 // Why a book can't be numbered. Each case holds the index of the first run that's at fault. If
 // that run has several reasons, it gets the one that comes first here.
 pub type Refusal =

@@ -497,6 +497,18 @@ test "a false numeral is the last of a run's reasons" {
   expect assign([roman_appendix("i", 3), arabic(1_000_000)]) fails :false_numeral(0)
 }
 
+test "a run or an entry is shown by its fields, with its prefix only if it has one" {
+  expect "{chapter(2)}"
+    == `Run { pages: 2, style: arabic, restarts: false, opens_on_recto: true, kind: ordinary }`
+  expect "{appendix("A-", 2)}".ends_with(`opens_on_recto: true, kind: ordinary, prefix: "A-" }`)
+
+  book = assign(manual)
+  expect "{book[3]}" == `Folio { run: 0, number: some(4), style: some(arabic), kind: blank }`
+  expect "{book[4]}"
+    == `Folio { run: 1, number: some(1), prefix: some("A-"), style: some(arabic), kind: printed }`
+  expect "{[plate(2)]}" == `[Folio { run: 2, number: none, style: none, kind: plate }]`
+}
+
 // Makes a folio, and returns whether that panicked. Nothing prints it, so only its type can object.
 fn panics(make: concurrent fn() -> Folio) -> Bool {
   sim.allow_panics(1)
