@@ -48,4 +48,26 @@ fn main() {
   // The most pages that a reference can mean.
   ones = folios.assign(List.filled(folios.max_pages, Run { ..page, restarts: true, kind: :blind }))
   check_reference(ones, "1", :ambiguous(List.filled_by(folios.max_pages, at => at)))
+
+  // A prefix of a million bytes on each of a million pages, in two runs that each hold a copy.
+  prefix = "A".repeat(1_000_000)
+  half = Run { ..page, pages: folios.max_pages / 2, prefix }
+  lettered = folios.assign([half, half])
+  check_reference(lettered, prefix + "1000000", :page(999_999))
+  check_reference(lettered, prefix + "9".repeat(10_000_000), :no_such_page)
+  check_reference(lettered, prefix + "-1", :not_a_folio)
+
+  // The most prefixes that a book can have.
+  appendices =
+    List.filled_by(folios.max_pages, at => Run { ..page, restarts: true, prefix: "{at}-" })
+  check(appendices, "1000000 pages, ending on 999999-1")
+  check_reference(folios.assign(appendices), "999999-1", :page(999_999))
+
+  // The most numerals that have to be tried with a prefix. Only "mmmm" is a false one.
+  thousands = List.filled(333, Run { pages: 2999, style: :roman, restarts: true, prefix: "m" })
+  check(thousands, "998667 pages, ending on mmmcmxcix")
+  check(
+    thousands + [Run { pages: 1, style: :roman, prefix: "m" }],
+    "the run at index 333 has a prefix that makes a roman numeral that isn't canonical",
+  )
 }
