@@ -1,5 +1,5 @@
 # folios
-A Stet package that works out the folio, or printed page number, of each physical page of a book. It handles roman front matter, arabic restarts, blind pages, plates, and the blank versos that let chapters open on a recto. It also follows references to their pages, and converts roman numerals in both directions.
+A Stet package that works out the folio, or printed page number, of each physical page of a book. It handles roman front matter, arabic restarts, blind pages, plates, appendices numbered A-1, and the blank versos that let chapters open on a recto. It also follows references to their pages, and converts roman numerals in both directions.
 
 Add it to your program with `stet add DIR book/folios`, where DIR is this folder.
 
@@ -15,9 +15,11 @@ fn main() {
     Run { pages: 3, style: :arabic, kind: :blind_opener, restarts: true, opens_on_recto: true },
     Run { pages: 4, style: :arabic, kind: :plates },
     Run { pages: 2, style: :arabic },
+    // An appendix, which is numbered by itself.
+    Run { pages: 2, style: :arabic, prefix: "A-", restarts: true, opens_on_recto: true },
   ])
 
-  Console.print(book.map(folio => folio.printed()).join("|"))  // |||||vi|vii|||2|3||||||5|6
+  Console.print(book.map(folio => folio.printed()).join("|"))  // |||||vi|vii|||2|3||||||5|6|A-1|A-2
   Console.print(book[10..13].map(folio => folio.kind.name).join(" "))  // printed blank plate
   Console.print(book[4].citation() else "no citation")  // v
 
@@ -30,6 +32,7 @@ fn main() {
   }
 
   Console.print(answer)  // entry 16
+  if folios.follow(book, "A-2") is :page(index) { Console.print("entry {index}") }  // entry 19
   Console.print(roman.format(1994) else "no numeral")  // mcmxciv
   if roman.parse("xii") is some(number) { Console.print("page {number}") }  // page 12
 }
@@ -41,21 +44,22 @@ demo/main.stet is a longer example, which follows cross-references to their page
 |-|-|
 | `folios.assign(runs)` | Returns a `Folio` for each physical page, starting with a recto. It may fail with a refusal, as listed below. |
 | `folio.printed()` | Returns the text on the page, which is empty for a blank verso, a blind page or a plate. |
-| `folio.citation()` | Returns the page's number in its style, whether or not it prints, or none for a blank or a plate. |
-| `folios.follow(book, text)` | Returns the `Destination` of a reference, as listed below. It reads the whole book on each call. |
+| `folio.citation()` | Returns the page's prefix and its number in its style, whether or not it prints, or none for a blank or a plate. |
+| `folios.follow(book, text)` | Returns the `Destination` of a reference, as listed below. It reads the whole book on each call, and the text again wherever a new prefix begins. |
 | `roman.format(number)` | Returns the lowercase numeral of a number from 1 to 3999, or else none. |
 | `roman.parse(text)` | Returns the number of a canonical lowercase numeral, or else none. To accept "XII" too, pass `text.lower_ascii()`. |
 
 ## Runs
-Give each chapter or other section a `Run` of its own. It has a count of `pages`, a `style` (`:roman` or `:arabic`), and three options:
+Give each chapter or other section a `Run` of its own. It has a count of `pages`, a `style` (`:roman` or `:arabic`), and four options:
 - `restarts` numbers its first page 1. Otherwise the count carries on, even if the style changes.
 - `opens_on_recto` puts a blank verso before it, if it needs one. The blank carries on the run before it. Use this with `restarts` to keep odd numbers on rectos.
+- `prefix` goes directly before each of its numbers, exactly as you give it, so "A-" makes "A-4" or "A-iv". It's empty by default, which means none. The next run doesn't inherit it, and a change of prefix doesn't restart the count.
 - `kind` is `:ordinary` unless you choose one of these:
   - `:blind` pages are numbered as usual, but print nothing.
   - A `:blind_opener` has a blind first page, and the rest print.
-  - `:plates` have no number and print nothing, and the count carries on across them. They're whole leaves, so they always open on a recto, after a counted blank if they need one. Their style has no effect. To put them inside a chapter, split its run after a verso, and let the second part ask for no restart or blind opener.
+  - `:plates` have no number and print nothing, and the count carries on across them. They're whole leaves, so they always open on a recto, after a counted blank if they need one. Their style and prefix have no effect. To put them inside a chapter, split its run after a verso, and let the second part ask for the same prefix, but no restart or blind opener.
 
-A `Folio` has the index of its `run`, its `number`, its `style` and its `kind`, which is `:printed`, `:blind`, `:blank` or `:plate`. A plate's number and style are none.
+A `Folio` has the index of its `run`, its `number`, its `prefix`, its `style` and its `kind`, which is `:printed`, `:blind`, `:blank` or `:plate`. A plate's number, prefix and style are none, and a blank has the prefix and style of its run. The prefix is a `Frozen<Text>?`, which a run's pages share, and is none if the run has none. A constant can't hold a `Frozen`, so number a book with prefixes at run time.
 
 ## Refusals
 `assign` names the first run at fault, and the first of these reasons that applies to it.
@@ -64,16 +68,20 @@ A `Folio` has the index of its `run`, its `number`, its `style` and its `kind`, 
 3. `:restarting_plates(index)`: it has plates, and asks to restart.
 4. `:too_large_for_roman(index)`: a page, printed or blind, would need a numeral above 3999.
 5. `:too_long(index)`: it would take the book past its limit.
+6. `:false_numeral(index)`: its prefix would give a page, printed or blind, a citation that's all roman letters but isn't a canonical numeral, as "i" makes "iiii" of page iii. That only happens to a roman run whose prefix is all lowercase roman letters, so "i-" or "I" is fine.
 
 A book can have at most 1,000,000 physical pages, blanks and plates included, however many runs or restarts it has. That limit is `folios.max_pages`. The run at fault is the first whose last page would lie past it, so if a blank tips the book over, that's the run that needed the recto.
 
 ## References
-`follow` gives the first of these answers that applies. Indexes are among the book's entries, from 0. Style matters, so "v" never finds page 5, nor "5" page v.
-1. `:not_a_folio`: the text is neither a canonical lowercase numeral, nor ASCII digits alone that don't begin with 0. Digits of any length are a folio.
+`follow` gives the first of these answers that applies. Indexes are among the book's entries, from 0. Style matters, so "v" never finds page 5, nor "5" page v. So does the prefix, which is matched exactly: "A-2" never finds page 2, nor "2" page A-2.
+1. `:not_a_folio`: the text isn't a folio, either alone or directly after a prefix that one of the book's numbered pages has. A folio is a canonical lowercase numeral, or ASCII digits of any length that don't begin with 0.
 2. `:page(index)`: exactly one page has that citation.
-3. `:ambiguous(indexes)`: several have it, as after a restart. It lists them all, in order.
-4. `:blank`: a blank verso has that number in that style, so the reference is probably stale.
+3. `:ambiguous(indexes)`: several have it, as after a restart, or as page 11 and page 1 with the prefix "1" do. It lists them all, in order.
+4. `:blank`: a blank verso has that prefix and that number in that style, so the reference is probably stale.
 5. `:no_such_page`.
+
+## If you used the version without prefixes
+Your runs need no change. A `match` on a `Refusal` needs an arm for `:false_numeral`.
 
 ## If you used the version without plates
 Your runs need no change, and get the same folios and refusals. The compiler points out each of these:
@@ -88,30 +96,35 @@ These hold for every input, provided that the program has the memory for the lon
 - `assign`, `printed`, `citation`, `follow`, `format` and `parse` never panic or loop forever.
 - Every number from 1 to 3999 has a numeral, which reads back as that number. No other number has one.
 - The parser accepts exactly the numerals that `format` writes, which are the canonical ones.
-- Every physical page gets exactly one entry. Each run gets as many pages as it asked for, apart from blanks, in the order given. All but plates have their run's style.
-- A page is blind just if it's in a blind run or is the first of a blind opener. It's a plate just if it's in a run of plates. Plates are whole leaves, and have no number, style or citation.
+- Every physical page gets exactly one entry. Each run gets as many pages as it asked for, apart from blanks, in the order given. All but plates have their run's style and prefix.
+- A page is blind just if it's in a blind run or is the first of a blind opener. It's a plate just if it's in a run of plates. Plates are whole leaves, and have no number, style, prefix or citation.
 - The book's first counted page is 1, and so is the first page of a run that restarts. Every other counted page, even a blank or a blind one, is exactly one more than the counted page before it. So no number repeats without a restart.
-- Blanks, blind pages and plates print nothing. Any other page prints its number in its style, and that text reads back as the number.
-- A printed or blind page's citation is its number in its style. A blank has none.
+- Blanks, blind pages and plates print nothing. Any other page prints its prefix and then its number in its style, and the text after the prefix reads back as the number.
+- A printed or blind page's citation is its prefix and then its number in its style. A blank has none.
 - `follow` gives the first of its five answers that applies, for any text. So a page's citation leads back to it, or is ambiguous with that page listed, and no reference leads to a blank, a plate or a page with another citation.
+- In a book that `assign` has numbered, roman letters that aren't a canonical numeral never lead to a page, whatever the prefixes.
+- Giving runs prefixes changes no page's number, side or kind, if the book is still accepted.
+- In a book without prefixes, no entry has one, nothing is refused for a false numeral, and only a plain folio counts as a reference.
 - Making pages blind changes no number or side. Nor does putting plates between two runs after a verso, or splitting a run to make room for them. Each holds if the book is still accepted.
 - A run that asks for a recto opens on one, and so do plates. A blank is only ever the verso just before such a run, so there are never two in a row, or one at either end of the book.
 - If every run that restarts also asks for a recto, odd numbers are on rectos and even ones on versos.
-- A book is refused exactly when a run has no pages, has plates that are odd or restart, would need a numeral above 3999, or would end past the 1,000,000th physical page. So no longer book is accepted, and no other is refused for its length.
+- A book is refused exactly when a run has no pages, has plates that are odd or restart, would need a numeral above 3999, would end past the 1,000,000th physical page, or would give a page a false numeral. So no longer book is accepted, and no other is refused for its length.
 - A run that's refused as too large would, in arabic, end on a page above 3999 or make the book too long.
+- Only a roman run whose prefix is all roman letters is refused for a false numeral.
 - A refusal names the first run at fault, and gives that run's first reason, in the order above. The runs before it make a book that's accepted.
 - A refusal's words begin with "the run at index" and that run's index.
 
 ## What's only tested
 - That the proofs' definitions of a book mean what a typesetter would. Generated books, and their refusals, are compared with a plain model that turns the pages one by one. Their references are compared with a model that looks pages up by their text.
-- That a `Run`'s options are off, and its kind is ordinary, unless you ask otherwise.
-- The rest of a refusal's words, which give its reason.
+- That a book without prefixes gets the same folios, refusals and answers as before there were any. The tests from before then still pass.
+- That a `Run`'s options are off, it has no prefix, and its kind is ordinary, unless you ask otherwise.
+- The rest of a refusal's words, which give its reason, and how a `Run` or a `Folio` looks when it's interpolated.
 - The example above. test/readme.sh adds the package to a new program, runs the example there, and compares what it prints with its comments.
-- That refusing a huge count takes no more memory than numbering the longest book. Chosen and generated counts are run under a limit on memory. Time is only measured by hand: a million pages take 25 to 40 MB and about 5 ms, and a refusal no more. Following a reference in that book takes about 1 ms.
+- That refusing a huge count takes no more memory than numbering the longest book. Chosen and generated counts are run under a limit on memory. So is a long prefix, which takes no more memory for having many pages. Time is only measured by hand: a million pages take about 32 MB and 5 ms, and a refusal no more. Following a reference in that book takes about 2 ms. A million prefixes, or a million roman pages whose prefix is all roman letters, take up to 0.1 s to number.
 - That a built program numbers the longest books, follows references in them, and refuses the largest count. test/longest.stet runs them.
 - That "XII" is accepted once it's lowered.
 - What the demo prints, and where its cross-references lead.
 - That the proofs' definition of a canonical numeral is the usual one. All 3999 are compared with the schoolbook method.
 
 ## What's checked at run time
-A `Folio` that you build or change by hand panics if its number is below 1, or if it's a printed or blind page that would need a numeral above 3999. It also panics if it's a plate with a number or a style, or any other page without both. Tests try both sides of each limit.
+A `Folio` that you build or change by hand panics if its number is below 1, or if it's a printed or blind page that would need a numeral above 3999. It also panics if it's a plate with a number, a style or a prefix, or any other page without both a number and a style. Tests try both sides of each limit.
