@@ -363,16 +363,20 @@ pub fn follow(book: [Folio], reference: Str) -> Destination {
       book[page].kind == :blank and is_number_of(book[page], reference.bytes)
     }
 
-    // The text alone can't say where a prefix ends, since "11" may be page 1 with the prefix "1".
-    // So the reference is read again wherever a new prefix begins.
-    if folio.prefix is some(prefix) and folio.prefix != book.get(at - 1)?.prefix {
-      after_prefix = read_folio_after(prefix.value, reference)
-      if after_prefix is not none { can_be_read = true }
+    if folio.prefix is some(prefix) {
+      // The text alone can't say where a prefix ends, since "11" may be page 1 with the prefix "1".
+      // So the reference is read again wherever a new prefix begins.
+      if folio.prefix != book.get(at - 1)?.prefix {
+        after_prefix = read_folio_after(prefix.value, reference)
+        if after_prefix is not none { can_be_read = true }
+      }
+
+      if not folio.agrees_with(after_prefix) { continue }
+    } else if not folio.agrees_with(plain) {
+      continue
     }
 
-    if folio.agrees_with(if folio.prefix is none { plain } else { after_prefix }) {
-      if folio.kind == :blank { has_blank = true } else { pages.push(at) }
-    }
+    if folio.kind == :blank { has_blank = true } else { pages.push(at) }
   }
 
   if not can_be_read { return :not_a_folio }
