@@ -92,26 +92,37 @@ Your runs need no change, and get the same folios and refusals. The compiler poi
 Once a book has blind pages or plates, an empty `printed()` no longer means a blank, so look at the `kind`.
 
 ## What's proved
-These hold for every input, provided that the program has the memory for the longest book.
-- `assign`, `printed`, `citation`, `follow`, `format` and `parse` never panic or loop forever.
+These hold for every input, provided that the program has the memory for the longest book. `assign`, `printed`, `citation`, `follow`, `format` and `parse` never panic or loop forever.
+
+Numerals:
 - Every number from 1 to 3999 has a numeral, which reads back as that number. No other number has one.
 - The parser accepts exactly the numerals that `format` writes, which are the canonical ones.
+
+Pages:
 - Every physical page gets exactly one entry. Each run gets as many pages as it asked for, apart from blanks, in the order given. All but plates have their run's style and prefix.
-- A page is blind just if it's in a blind run or is the first of a blind opener. It's a plate just if it's in a run of plates. Plates are whole leaves, and have no number, style, prefix or citation.
+- The pages of a blind run, and the first page of a blind opener, are blind. No others are.
+- The pages of a run of plates are plates, and no others are. They're whole leaves, and have no number, style, prefix or citation.
 - The book's first counted page is 1, and so is the first page of a run that restarts. Every other counted page, even a blank or a blind one, is exactly one more than the counted page before it. So no number repeats without a restart.
-- Blanks, blind pages and plates print nothing. Any other page prints its prefix and then its number in its style, and the text after the prefix reads back as the number.
-- A printed or blind page's citation is its prefix and then its number in its style. A blank has none.
-- `follow` gives the first of its five answers that applies, for any text. So a page's citation leads back to it, or is ambiguous with that page listed, and no reference leads to a blank, a plate or a page with another citation.
-- In a book that `assign` has numbered, roman letters that aren't a canonical numeral never lead to a page, whatever the prefixes.
-- Giving runs prefixes changes no page's number, side or kind, if the book is still accepted.
-- In a book without prefixes, no entry has one, nothing is refused for a false numeral, and only a plain folio counts as a reference.
-- Making pages blind changes no number or side. Nor does putting plates between two runs after a verso, or splitting a run to make room for them. Each holds if the book is still accepted.
 - A run that asks for a recto opens on one, and so do plates. A blank is only ever the verso just before such a run, so there are never two in a row, or one at either end of the book.
 - If every run that restarts also asks for a recto, odd numbers are on rectos and even ones on versos.
-- A book is refused exactly when a run has no pages, has plates that are odd or restart, would need a numeral above 3999, would end past the 1,000,000th physical page, or would give a page a false numeral. So no longer book is accepted, and no other is refused for its length.
-- A run that's refused as too large would, in arabic, end on a page above 3999 or make the book too long.
-- Only a roman run whose prefix is all roman letters is refused for a false numeral.
-- A refusal names the first run at fault, and gives that run's first reason, in the order above. The runs before it make a book that's accepted.
+- Blanks, blind pages and plates print nothing. Any other page prints its prefix and then its number in its style, and the text after the prefix reads back as the number.
+
+Citations and references:
+- A printed or blind page's citation is its prefix and then its number in its style. A blank has none.
+- `follow` gives the first of its five answers that applies, for any text. So a page's citation leads back to it, or is ambiguous with that page listed, and no reference leads to a blank, a plate or a page with another citation.
+- In a book that `assign` has numbered, a false numeral such as "iiii" or "vx" never leads to a page, whatever the prefixes.
+- If no run has a prefix, no entry has one, and `follow` calls any text but a plain folio `:not_a_folio`.
+
+Changing a book, provided that it's still accepted afterward:
+- Giving runs prefixes changes no page's number, side or kind.
+- Making pages blind changes no page's number or side.
+- Putting plates between two runs, after a verso, changes no page's number or side. Nor does splitting a run to make room for them.
+
+Refusals:
+- A book is refused if one of the six reasons under "Refusals" applies to one of its runs, and never otherwise. So an accepted book has at most 1,000,000 physical pages, and a book within that limit is never refused for its length.
+- A refusal names the first run at fault, and gives that run's first reason. The runs before it make a book that's accepted.
+- A run is refused as `:too_large_for_roman` only if the same run in arabic would end on a number above 3999, or would make the book too long.
+- A run is refused as `:false_numeral` only if it's roman, and has a prefix that's all lowercase roman letters.
 - A refusal's words begin with "the run at index" and that run's index.
 
 ## What's only tested
