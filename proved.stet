@@ -3,6 +3,8 @@
 
 must be proved
 
+import bytes
+import json
 import ./folios { Folio, Run }
 import ./roman
 
@@ -353,4 +355,16 @@ proof fn split_is_not_counted(front: [Run], run: Run, head: Run, tail: Run, back
   if back.size > 0 {
     split_is_not_counted(front, run, head, tail, back[..back.size - 1])
   }
+}
+
+// A designer's saved work is never lost or changed. Any runs, and any entries, load back equal in
+// either format.
+pub proof fn saved_runs_load_back(runs: List<Run>) {
+  claim json.try_decode<List<Run>>(json.encode(runs)) == runs
+  claim bytes.try_decode<List<Run>>(bytes.encode(runs)) == runs
+}
+
+pub proof fn saved_book_loads_back(book: List<Folio>) {
+  claim json.try_decode<List<Folio>>(json.encode(book)) == book
+  claim bytes.try_decode<List<Folio>>(bytes.encode(book)) == book
 }

@@ -1,7 +1,7 @@
 // Saves and loads runs and entries as a user's program does, in a record of its own.
 import bytes { Bytes }
 import codec
-import folios { Folio, Run }
+import folios { Folio, PageKind, Run, RunKind, Style }
 import json { Json }
 
 data Job { runs: List<Run> = [], book: List<Folio> = [] }
@@ -85,4 +85,70 @@ test "an entry that couldn't be built by hand fails to load, and doesn't stop th
   )
 
   expect json.decode<Job>(`{"book":[` + entry + "]}") fails json.Error { .. }
+}
+
+test "any runs and entries load back equal" (job: Job) {
+  for format in Format.all { expect reloaded(job, format) == job }
+}
+
+// Saves a record of another program's, and loads it as a Job.
+fn loaded_from<T: Json + Bytes<bytes.Anywhere>>(saved: T, format: Format) -> Job? {
+  match format {
+    :json => json.try_decode<Job>(json.encode(saved))
+    :binary => bytes.try_decode<Job>(bytes.encode(saved))
+  }
+}
+
+// These have the fields that a run and an entry had before there were prefixes.
+data OldRun { pages: Int, style: Style, restarts: Bool, opens_on_recto: Bool, kind: RunKind }
+data OldFolio { run: Size, number: Int?, style: Style?, kind: PageKind }
+data OldJob is Json, Bytes { runs: List<OldRun>, book: List<OldFolio> }
+
+test "any job that was saved before there were prefixes loads the same, and has none" (job: Job) {
+  before = OldJob {
+    runs: job.runs.map(run => OldRun {
+      pages: run.pages,
+      style: run.style,
+      restarts: run.restarts,
+      opens_on_recto: run.opens_on_recto,
+      kind: run.kind,
+    }),
+    book: job.book.map(folio => OldFolio {
+      run: folio.run,
+      number: folio.number,
+      style: folio.style,
+      kind: folio.kind,
+    }),
+  }
+
+  expected = Job {
+    runs: job.runs.map(run => Run { ..run, prefix: "" }),
+    book: job.book.map(folio => Folio { ..folio, prefix: none }),
+  }
+
+  for format in Format.all { expect loaded_from(before, format) == expected }
+}
+
+// This has an entry's fields and none of its rules, as a damaged file might.
+data LooseFolio { run: Int, number: Int?, prefix: Text?, style: Style?, kind: PageKind }
+data LooseJob is Json, Bytes { book: List<LooseFolio> }
+
+test "an entry loads just if it could be built by hand" {
+  run = each(-1, 0)
+  number: Int? = each(none, some(0), some(1), some(3999), some(4000))
+  prefix: Text? = each(none, some("A-"))
+  style: Style? = each(none, some(Style.roman), some(Style.arabic))
+  kind = each(PageKind.all)
+  can_be_built = run >= 0
+    and if kind == :plate {
+      number is none and prefix is none and style is none
+    } else {
+      lacks_numeral = number == 4000 and style == :roman and kind != :blank
+      number is not none and number != 0 and style is not none and not lacks_numeral
+    }
+
+  saved = LooseJob { book: [LooseFolio { run, number, prefix, style, kind }] }
+  for format in Format.all {
+    expect (loaded_from(saved, format) is not none) == can_be_built
+  }
 }
