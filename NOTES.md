@@ -18,6 +18,8 @@
 12. Making pages blind, or putting plates in after a verso, changes no page's number or side in a book that's still accepted.
 13. Giving runs prefixes changes no page's number, side or kind in a book that's still accepted.
 14. A book without prefixes gets the same folios, refusals and answers to references as it did before there were prefixes.
+15. Any runs or entries that I save, as JSON or in the binary format, load back equal to what I saved, prefixes included.
+16. Runs and entries saved before there were prefixes load as the same runs and entries.
 
 ## Other rules
 - The book's first physical page is a recto. Its first counted page is numbered 1, whether or not its run restarts.
@@ -39,3 +41,5 @@
 - A folio without a prefix is still a folio in a book whose pages all have one.
 - Digits that don't begin with 0 are a folio however many there are, so a huge number is no such page.
 - A blank never makes a reference ambiguous. A reference is called blank only if no page has that citation.
+- A run without a prefix is saved in JSON with `"prefix":""`. An entry without one has no such field.
+- Loading doesn't number the runs, so runs that would be refused can be saved and loaded.

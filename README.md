@@ -80,6 +80,13 @@ A book can have at most 1,000,000 physical pages, blanks and plates included, ho
 4. `:blank`: a blank verso has that prefix and that number in that style, so the reference is probably stale.
 5. `:no_such_page`.
 
+## Saving and loading
+Runs and entries can be saved as JSON or in the standard binary format, by themselves or in a record of yours, such as `data Job is Json, Bytes { runs: List<Run>, book: List<Folio> }`. A prefix is saved exactly, in a field named "prefix". If that field is missing, there's no prefix. Loading an entry that you couldn't build by hand fails, and doesn't stop your program.
+
+Each entry is saved and loaded with its own copy of its prefix. So if a book's prefixes are very long, save just its runs, and number them again.
+
+No other format takes a run or an entry. CSV, XML and the columns of an SQL row did before there were prefixes, but now don't compile. For those, or any other format, copy the fields to a record of your own. An SQL row can also hold them as JSON, in a field such as `json.AsText<List<Run>>`.
+
 ## If you used the version without prefixes
 Your runs need no change. A `match` on a `Refusal` needs an arm for `:false_numeral`.
 
@@ -118,6 +125,9 @@ Changing a book, provided that it's still accepted afterward:
 - Making pages blind changes no page's number or side.
 - Putting plates between two runs, after a verso, changes no page's number or side. Nor does splitting a run to make room for them.
 
+Saving:
+- Any list of runs, or of entries, that's saved as JSON or in the binary format loads back equal, prefixes included.
+
 Refusals:
 - A book is refused if one of the six reasons under "Refusals" applies to one of its runs, and never otherwise. So an accepted book has at most 1,000,000 physical pages, and a book within that limit is never refused for its length.
 - A refusal names the first run at fault, and gives that run's first reason. The runs before it make a book that's accepted.
@@ -128,6 +138,8 @@ Refusals:
 ## What's only tested
 - That the proofs' definitions of a book mean what a typesetter would. Generated books, and their refusals, are compared with a plain model that turns the pages one by one. Their references are compared with a model that looks pages up by their text.
 - That a book without prefixes gets the same folios, refusals and answers as before there were any. The tests from before then still pass.
+- That runs and entries load back equal from a record of your own, that the field is named "prefix", and that those saved before there were prefixes load the same, with none.
+- That an entry loads just if it could be built by hand. Tests try both sides of each limit, in both formats.
 - That a `Run`'s options are off, it has no prefix, and its kind is ordinary, unless you ask otherwise.
 - The rest of a refusal's words, which give its reason, and how a `Run` or a `Folio` looks when it's interpolated.
 - The example above. test/readme.sh adds the package to a new program, runs the example there, and compares what it prints with its comments.

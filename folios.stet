@@ -6,6 +6,8 @@ must be proved
 must only panic explicitly
 must terminate
 
+import bytes { Bytes }
+import json { Json }
 import ./roman
 
 // The most physical pages that a book can have, counting its blanks.
@@ -63,6 +65,11 @@ pub data Folio {
   } else {
     kind == :plate and style is none and prefix is none
   }
+
+// A format refuses a type that has its own text, as these do below, unless the type names that
+// format. Users keep what they've saved, so a new field needs a default.
+Run is Json, Bytes
+Folio is Json, Bytes
 
 // Another package can't print a record that holds text, unless it's Shown. So these print a run and
 // an entry by their fields, as Stet would, and leave out a prefix that isn't there.
