@@ -509,6 +509,15 @@ test "a run or an entry is shown by its fields, with its prefix only if it has o
   expect "{[plate(2)]}" == `[Folio { run: 2, number: none, style: none, kind: plate }]`
 }
 
+test "a prefix is escaped when a run or an entry is shown, but not on its page" {
+  (prefix, quoted) = each((`a"b`, `"a\"b"`), ("a\nb", `"a\nb"`), (`a\`, `"a\\"`), ("§ ", `"§ "`))
+  run = Run { ..arabic(1), prefix }
+  folio = assign([run])[0]
+  expect "{run}".ends_with("kind: ordinary, prefix: {quoted} }")
+  expect "{folio}".contains("prefix: some({quoted}), style")
+  expect folio.printed() == "{prefix}1" and folio.citation() == "{prefix}1"
+}
+
 // Makes a folio, and returns whether that panicked. Nothing prints it, so only its type can object.
 fn panics(make: concurrent fn() -> Folio) -> Bool {
   sim.allow_panics(1)
