@@ -518,6 +518,30 @@ test "a prefix is escaped when a run or an entry is shown, but not on its page" 
   expect folio.printed() == "{prefix}1" and folio.citation() == "{prefix}1"
 }
 
+// Records of a user's own with the same fields, which Stet shows by itself.
+data OwnRun {
+  pages: Int,
+  style: Style,
+  restarts: Bool,
+  opens_on_recto: Bool,
+  kind: RunKind,
+  prefix: Text,
+}
+
+data OwnFolio { run: Size, number: Int?, prefix: Frozen<Text>?, style: Style?, kind: PageKind }
+
+test "any run is shown as a user's own record is, less a prefix that isn't there" (shown: Run) {
+  Run { pages, style, restarts, opens_on_recto, kind, prefix } = shown
+  own = "{OwnRun { pages, style, restarts, opens_on_recto, kind, prefix }}"
+  expect "Own{shown}" == if prefix == "" { own.replace(`, prefix: ""`, "") } else { own }
+}
+
+test "any entry is shown as a user's own record is, less a prefix that isn't there" (shown: Folio) {
+  Folio { run, number, prefix, style, kind } = shown
+  own = "{OwnFolio { run, number, prefix, style, kind }}"
+  expect "Own{shown}" == if prefix is none { own.replace(", prefix: none", "") } else { own }
+}
+
 // Makes a folio, and returns whether that panicked. Nothing prints it, so only its type can object.
 fn panics(make: concurrent fn() -> Folio) -> Bool {
   sim.allow_panics(1)
