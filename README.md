@@ -61,6 +61,8 @@ Give each chapter or other section a `Run` of its own. It has a count of `pages`
 
 A `Folio` has the index of its `run`, its `number`, its `prefix`, its `style` and its `kind`, which is `:printed`, `:blind`, `:blank` or `:plate`. A plate's number, prefix and style are none, and a blank has the prefix and style of its run. The prefix is a `Frozen<Text>?`, which a run's pages share, and is none if the run has none. A constant can't hold a `Frozen`, so number a book with prefixes at run time.
 
+A run or an entry that's put in a text shows its fields. Its prefix is escaped as a text in a record of your own is, as in `prefix: "a\"b"`, and is left out if it has none.
+
 ## Refusals
 `assign` names the first run at fault, and the first of these reasons that applies to it.
 1. `:no_pages(index)`: it has no pages.
@@ -141,7 +143,7 @@ Refusals:
 - That runs and entries load back equal from a record of your own, that the field is named "prefix", and that those saved before there were prefixes load the same, with none.
 - That an entry loads just if it could be built by hand. Tests try both sides of each limit, in both formats.
 - That a `Run`'s options are off, it has no prefix, and its kind is ordinary, unless you ask otherwise.
-- The rest of a refusal's words, which give its reason, and how a `Run` or a `Folio` looks when it's interpolated.
+- The rest of a refusal's words, which give its reason, and how a `Run` or a `Folio` looks when it's interpolated. Generated ones are compared with records that Stet shows by itself.
 - The example above. test/readme.sh adds the package to a new program, runs the example there, and compares what it prints with its comments.
 - That refusing a huge count takes no more memory than numbering the longest book. Chosen and generated counts are run under a limit on memory. So is a long prefix, which takes no more memory for having many pages. Time is only measured by hand: a million pages take about 32 MB and 7 ms, and a refusal no more. Following a reference in that book takes 2 to 4 ms, and about 10 if its pages have prefixes. A million prefixes, or a million roman pages whose prefix is all roman letters, take up to 0.1 s to number.
 - That a built program numbers the longest books, follows references in them, and refuses the largest count. test/longest.stet runs them.

@@ -75,7 +75,7 @@ Folio is Json, Bytes
 // an entry by their fields, as Stet would, and leave out a prefix that isn't there.
 Run is Shown {
   fn text(self) -> Text {
-    prefix = if @prefix.is_empty() { "" } else { ", prefix: \"{@prefix}\"" }
+    prefix = if @prefix.is_empty() { "" } else { ", prefix: {quoted(@prefix)}" }
     options = "restarts: {@restarts}, opens_on_recto: {@opens_on_recto}, kind: {@kind}"
     "Run \{ pages: {@pages}, style: {@style}, {options}{prefix} }"
   }
@@ -84,11 +84,15 @@ Run is Shown {
 Folio is Shown {
   fn text(self) -> Text {
     number = if @number is some(counted) { "some({counted})" } else { "none" }
-    prefix = if @prefix is some(text) { ", prefix: some(\"{text}\")" } else { "" }
+    prefix = if @prefix is some(text) { ", prefix: some({quoted(text.value)})" } else { "" }
     style = if @style is some(chosen) { "some({chosen})" } else { "none" }
     "Folio \{ run: {@run}, number: {number}{prefix}, style: {style}, kind: {@kind} }"
   }
 }
+
+// Returns the text as Stet shows it in a record, quoted and escaped. Stet does that only to a text
+// that's inside another value, so this shows a list of one, and takes off the brackets.
+fn quoted(text: Str) -> Text { "{[text]}".trim_prefix("[").trim_suffix("]") }
 
 // Why a book can't be numbered. Each case holds the index of the first run that's at fault. If
 // that run has several reasons, it gets the one that comes first here.

@@ -510,11 +510,11 @@ test "a run or an entry is shown by its fields, with its prefix only if it has o
 }
 
 test "a prefix is escaped when a run or an entry is shown, but not on its page" {
-  (prefix, quoted) = each((`a"b`, `"a\"b"`), ("a\nb", `"a\nb"`), (`a\`, `"a\\"`), ("§ ", `"§ "`))
+  (prefix, escaped) = each((`a"b`, `"a\"b"`), ("a\nb", `"a\nb"`), (`a\`, `"a\\"`), ("§ ", `"§ "`))
   run = Run { ..arabic(1), prefix }
   folio = assign([run])[0]
-  expect "{run}".ends_with("kind: ordinary, prefix: {quoted} }")
-  expect "{folio}".contains("prefix: some({quoted}), style")
+  expect "{run}".ends_with("kind: ordinary, prefix: {escaped} }")
+  expect "{folio}".contains("prefix: some({escaped}), style")
   expect folio.printed() == "{prefix}1" and folio.citation() == "{prefix}1"
 }
 
