@@ -90,7 +90,13 @@ Each entry is saved and loaded with its own copy of its prefix. So if a book's p
 No other format takes a run or an entry. CSV, XML and the columns of an SQL row did before there were prefixes, but now don't compile. For those, or any other format, copy the fields to a record of your own. An SQL row can also hold them as JSON, in a field such as `json.AsText<List<Run>>`.
 
 ## If you used the version without prefixes
-Your runs need no change. A `match` on a `Refusal` needs an arm for `:false_numeral`.
+Your runs need no change, and the runs and entries that you saved as JSON or in the binary format still load. The compiler points out each of these:
+- A `match` on a `Refusal` needs an arm for `:false_numeral`.
+- A pattern that lists every field of a `Run` or a `Folio` now lacks `prefix`. End it with `..`, as in `Run { pages, style, restarts, opens_on_recto, kind, .. }` or `Folio { run, number, style, kind, .. }`.
+- Neither a `Run` nor a `Folio` is `Plain` any more, and nor is a record of yours that holds one. In a function of your own, write `T: Copy + Owned` in place of `T: Plain`. In place of a call that needs plain items, such as `copy_from`, assign the items in a loop, as in `for i, edit run in runs { run = others[i] }`.
+- Formats other than those two no longer take a run or an entry. "Saving and loading" says what to write instead.
+
+One change comes with no warning. A log, such as `Log.line("{run}")`, now puts quotes around each run and each entry, even in a list, so check anything that reads your logs. `Console.print` and ordinary texts add none.
 
 ## If you used the version without plates
 Your runs need no change, and get the same folios and refusals. The compiler points out each of these:
@@ -147,6 +153,7 @@ Refusals:
 - The example above. test/readme.sh adds the package to a new program, runs the example there, and compares what it prints with its comments.
 - That refusing a huge count takes no more memory than numbering the longest book. Chosen and generated counts are run under a limit on memory. So is a long prefix, which takes no more memory for having many pages. Time is only measured by hand: a million pages take about 32 MB and 7 ms, and a refusal no more. Following a reference in that book takes 2 to 4 ms, and about 10 if its pages have prefixes. A million prefixes, or a million roman pages whose prefix is all roman letters, take up to 0.1 s to number.
 - That a built program numbers the longest books, follows references in them, and refuses the largest count. test/longest.stet runs them.
+- The advice on patterns, plain values and logs, for a user of the version without prefixes.
 - That "XII" is accepted once it's lowered.
 - What the demo prints, and where its cross-references lead.
 - That the proofs' definition of a canonical numeral is the usual one. All 3999 are compared with the schoolbook method.
