@@ -1,7 +1,7 @@
 # Notes
 
 ## Open questions
-- May a prefix of roman letters make a citation such as "iiii" (prefix "i", page iii) or "vx" (prefix "v", page x)? Rule 10 says that it would have to lead to its page, and rule 2 that it never may. To keep both, such a book is refused for now. The alternative is to accept it, and have rule 2 cover only the part after a prefix.
+None.
 
 ## Rules that must always hold
 1. Any number from 1 to 3999 that I turn into a numeral reads back as the same number.
@@ -32,7 +32,7 @@
 - A run of no pages is refused, even if it asks for nothing else.
 - A run's reasons for refusal come in this order: no pages, an odd number of plates, plates that restart, the roman limit, length, a false numeral.
 - A book is refused if a page, printed or blind, would need a roman numeral above 3999. A blank has no citation, so it may count as 4000, and then no reference names it.
-- A book is refused if a prefix would give a page, printed or blind, a false numeral: a citation made only of the letters i, v, x, l, c, d and m that isn't a canonical numeral. No other prefix is refused.
+- A book is refused if a prefix would give a page, printed or blind, a false numeral: a citation made only of the letters i, v, x, l, c, d and m that isn't a canonical numeral. Only the whole citation counts, so "A-i" is accepted, and "A-iiii" leads to its page iii. No other prefix is refused.
 - The style or prefix of a run of plates changes nothing, not even its own entries.
 - Refusing a huge count takes no more time or memory than numbering the longest book.
 - Only lowercase numerals are canonical, so "XII" is rejected.

@@ -486,6 +486,10 @@ test "a prefix of roman letters is accepted if it makes no false numeral" {
   expect assign([Run { ..plates(4), style: :roman, prefix: "i" }]).size == 4
 }
 
+test "only a whole citation can be a false numeral" {
+  expect follow(assign([Run { pages: 3, style: :roman, prefix: "A-i" }]), "A-iiii") == :page(2)
+}
+
 test "a blank may count as a false numeral, since no reader is sent to it" {
   expect follow(assign([roman_appendix("v", 3), chapter(1)]), "viv") == :blank
 }
