@@ -152,7 +152,7 @@ Refusals:
 - The rest of a refusal's words, which give its reason, and how a `Run` or a `Folio` looks when it's interpolated. Generated ones are compared with records that Stet shows by itself.
 - The example above. test/readme.sh adds the package to a new program, runs the example there, and compares what it prints with its comments.
 - That refusing a huge count takes no more memory than numbering the longest book. Chosen and generated counts are run under a limit on memory. So is a long prefix, which takes no more memory for having many pages. Time is only measured by hand: a million pages take about 32 MB and 7 ms, and a refusal no more. Following a reference in that book takes 2 to 4 ms, and about 10 if its pages have prefixes. A million prefixes, or a million roman pages whose prefix is all roman letters, take up to 0.1 s to number.
-- That a built program numbers the longest books, follows references in them, and refuses the largest count. test/longest.stet runs them.
+- That a built program numbers the longest books, follows references in them, saves and loads one, and refuses the largest count. test/longest.stet runs them.
 - The advice on patterns, plain values and logs, for a user of the version without prefixes.
 - That "XII" is accepted once it's lowered.
 - What the demo prints, and where its cross-references lead.

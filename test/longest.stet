@@ -1,5 +1,9 @@
 // Runs the longest books, and the largest count, through a built program, as a user's would be.
+import bytes { Bytes }
 import folios { Destination, Folio, Run }
+import json { Json }
+
+data Job is Json, Bytes { runs: List<Run>, book: List<Folio> }
 
 fn check(runs: [Run], expected: Str) {
   found = ending(runs)
@@ -14,6 +18,14 @@ fn ending(runs: [Run]) -> Text {
 fn check_reference(book: [Folio], reference: Str, expected: Destination) {
   if folios.follow(book, reference) != expected {
     panic("\"{reference.first_bytes(30)}\" led to the wrong place")
+  }
+}
+
+fn check_saving(runs: [Run]) {
+  job = Job { runs, book: folios.assign(runs) }
+  if json.decode<Job>(json.encode(job)) != job { panic("a job changed when it was saved as JSON") }
+  if bytes.try_decode<Job>(bytes.encode(job)) != job {
+    panic("a job changed when it was saved as bytes")
   }
 }
 
@@ -62,6 +74,16 @@ fn main() {
     List.filled_by(folios.max_pages, at => Run { ..page, restarts: true, prefix: "{at}-" })
   check(appendices, "1000000 pages, ending on 999999-1")
   check_reference(folios.assign(appendices), "999999-1", :page(999_999))
+
+  // The most runs, entries and prefixes that a book can save.
+  check_saving(appendices)
+
+  // A prefix of a million bytes that all have to be escaped, which is saved and shown whole.
+  quotes = Run { ..page, prefix: `"`.repeat(1_000_000) }
+  check_saving([quotes])
+  if "{quotes} {folios.assign([quotes])}".count(`\"`) != 2_000_000 {
+    panic("a long prefix wasn't shown whole")
+  }
 
   // The most numerals that have to be tried with a prefix. Only "mmmm" is a false one.
   thousands = List.filled(333, Run { pages: 2999, style: :roman, restarts: true, prefix: "m" })
