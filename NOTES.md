@@ -1,7 +1,7 @@
 # Notes
 
 ## Open questions
-None.
+- Does rule 16 reach back to entries that were saved before there were plates, which have `is_blank` in place of `kind`? For now it covers only those saved since plates, since the older ones didn't load correctly in the last version without prefixes either. README.md warns of them.
 
 ## Rules that must always hold
 1. Any number from 1 to 3999 that I turn into a numeral reads back as the same number.

@@ -106,6 +106,8 @@ Your runs need no change, and get the same folios and refusals. The compiler poi
 
 Once a book has blind pages or plates, an empty `printed()` no longer means a blank, so look at the `kind`.
 
+Runs that you saved with that version still load, but its entries don't carry over, so number the runs again. In the binary format, they fail to load. In JSON, `json.decode` skips `is_blank`, so a blank would silently load as a printed page. `json.decode_strict` refuses them.
+
 ## What's proved
 These hold for every input, provided that the program has the memory for the longest book. `assign`, `printed`, `citation`, `follow`, `format` and `parse` never panic or loop forever.
 
