@@ -1,7 +1,9 @@
 import sim
 import tasks
-
-fn printed(runs: [Run]) -> List<Text> { assign(runs).map(folio => folio.printed()) }
+import ./tests/books {
+  appendix, arabic, chapter, illustrated_appendix, manual, plate, plates, printed, real_book,
+  roman_appendix, supplement, two_sections,
+}
 
 test "roman front matter is followed by a body that restarts in arabic" {
   runs = [Run { pages: 4, style: :roman }, Run { pages: 3, style: :arabic, restarts: true }]
@@ -79,8 +81,6 @@ test "a refusal's words name the run at fault and its reason, wherever it is" (i
     == "the run at index {index} has a prefix that makes a roman numeral that isn't canonical"
 }
 
-fn chapter(pages: Int) -> Run { Run { pages, style: :arabic, opens_on_recto: true } }
-
 test "a blank verso is counted, but prints nothing" {
   expect printed([chapter(3), chapter(1), chapter(2)]) == ["1", "2", "3", "", "5", "", "7", "8"]
 }
@@ -115,8 +115,6 @@ test "a blank counts toward the roman limit of the pages after it" {
   expect assign([chapter(3997), Run { ..last, opens_on_recto: true }]) fails :too_large_for_roman(1)
 }
 
-fn arabic(pages: Int) -> Run { Run { pages, style: :arabic } }
-
 test "blind pages are numbered as usual, but print nothing" {
   runs = [Run { pages: 3, style: :roman, kind: :blind }, Run { pages: 2, style: :roman }]
   expect printed(runs) == ["", "", "", "iv", "v"]
@@ -138,18 +136,6 @@ test "blind pages keep to the roman limit" {
   expect assign([arabic(3998), last]).last()?.number == 3999
   expect assign([arabic(3999), last]) fails :too_large_for_roman(1)
 }
-
-fn plates(pages: Int) -> Run { Run { pages, style: :arabic, kind: :plates } }
-fn plate(run: Size) -> Folio { Folio { run, style: none, number: none, kind: :plate } }
-
-// The book of the ticket's first three cases.
-const real_book: List<Run> = [
-  Run { pages: 4, style: :roman, kind: :blind },
-  Run { pages: 3, style: :roman, kind: :blind_opener, opens_on_recto: true },
-  Run { pages: 3, style: :arabic, kind: :blind_opener, restarts: true, opens_on_recto: true },
-  plates(4),
-  arabic(2),
-]
 
 test "a book has blind pages, blanks and plates, and each entry says which it is" {
   expect assign(real_book) == [
@@ -344,32 +330,6 @@ test "no reference names a roman blank that's counted as 4000" {
   expect follow(book, "mmmm") == :not_a_folio
   expect follow(book, "4000") == :no_such_page
 }
-
-fn appendix(prefix: Str, pages: Int) -> Run { Run { ..chapter(pages), prefix, restarts: true } }
-
-fn roman_appendix(prefix: Str, pages: Int) -> Run {
-  Run { ..appendix(prefix, pages), style: :roman }
-}
-
-const manual: List<Run> = [
-  arabic(3),
-  appendix("A-", 3),
-  Run { ..appendix("B-", 2), kind: :blind_opener },
-]
-
-const supplement: List<Run> = [
-  Run { pages: 2, style: :roman, prefix: "S" },
-  Run { ..arabic(2), prefix: "S" },
-  arabic(1),
-]
-
-const illustrated_appendix: List<Run> = [
-  Run { ..arabic(2), prefix: "A-" },
-  Run { ..plates(2), prefix: "P-" },
-  Run { ..arabic(2), prefix: "A-" },
-]
-
-const two_sections = List.filled(2, Run { ..arabic(2), prefix: "§ ", restarts: true })
 
 test "a prefix is part of what a page prints, and of its citation" {
   expect printed(manual) == ["1", "2", "3", "", "A-1", "A-2", "A-3", "", "", "B-2"]
