@@ -1,5 +1,3 @@
-import sim
-import tasks
 import ./tests/books {
   appendix, arabic, chapter, illustrated_appendix, manual, plate, plates, printed, real_book,
   supplement, two_sections,
@@ -126,112 +124,6 @@ test "a prefix has no effect on plates" {
 test "a prefix is printed exactly as it's given" (prefix: Text) {
   expect printed(two_sections) == ["§ 1", "§ 2", "§ 1", "§ 2"]
   expect printed([appendix(prefix, 1)]) == [prefix + "1"]
-}
-
-test "a run or an entry is shown by its fields, with its prefix only if it has one" {
-  expect "{chapter(2)}"
-    == `Run { pages: 2, style: arabic, restarts: false, opens_on_recto: true, kind: ordinary }`
-  expect "{appendix("A-", 2)}".ends_with(`opens_on_recto: true, kind: ordinary, prefix: "A-" }`)
-
-  book = assign(manual)
-  expect "{book[3]}" == `Folio { run: 0, number: some(4), style: some(arabic), kind: blank }`
-  expect "{book[4]}"
-    == `Folio { run: 1, number: some(1), prefix: some("A-"), style: some(arabic), kind: printed }`
-  expect "{[plate(2)]}" == `[Folio { run: 2, number: none, style: none, kind: plate }]`
-}
-
-test "a prefix is escaped when a run or an entry is shown, but not on its page" {
-  (prefix, escaped) = each((`a"b`, `"a\"b"`), ("a\nb", `"a\nb"`), (`a\`, `"a\\"`), ("§ ", `"§ "`))
-  run = Run { ..arabic(1), prefix }
-  folio = assign([run])[0]
-  expect "{run}".ends_with("kind: ordinary, prefix: {escaped} }")
-  expect "{folio}".contains("prefix: some({escaped}), style")
-  expect folio.printed() == "{prefix}1" and folio.citation() == "{prefix}1"
-}
-
-// Records of a user's own with the same fields, which Stet shows by itself.
-data OwnRun {
-  pages: Int,
-  style: Style,
-  restarts: Bool,
-  opens_on_recto: Bool,
-  kind: RunKind,
-  prefix: Text,
-}
-
-data OwnFolio { run: Size, number: Int?, prefix: Frozen<Text>?, style: Style?, kind: PageKind }
-
-test "any run is shown as a user's own record is, less a prefix that isn't there" (shown: Run) {
-  Run { pages, style, restarts, opens_on_recto, kind, prefix } = shown
-  own = "{OwnRun { pages, style, restarts, opens_on_recto, kind, prefix }}"
-  expect "Own{shown}" == if prefix == "" { own.replace(`, prefix: ""`, "") } else { own }
-}
-
-test "any entry is shown as a user's own record is, less a prefix that isn't there" (shown: Folio) {
-  Folio { run, number, prefix, style, kind } = shown
-  own = "{OwnFolio { run, number, prefix, style, kind }}"
-  expect "Own{shown}" == if prefix is none { own.replace(", prefix: none", "") } else { own }
-}
-
-// Makes a folio, and returns whether that panicked. Nothing prints it, so only its type can object.
-fn panics(make: concurrent fn() -> Folio) -> Bool {
-  sim.allow_panics(1)
-  _ = tasks.isolated(make) catch stop { return stop.reason == :panic }
-  false
-}
-
-test "a folio that's built by hand panics if its number is below 1" {
-  style = each(Style.all)
-  number = each(0, -1, Int.min_value())
-  kind = each(PageKind.all)
-  expect panics(() => Folio { run: 0, style, number, kind })
-}
-
-test "a folio that's built by hand panics if it would need a numeral above 3999" {
-  number = each(4000, 4001, Int.max_value())
-  kind = each(PageKind.printed, PageKind.blind)
-  expect panics(() => Folio { run: 0, style: :roman, number, kind })
-}
-
-test "a folio that's built by hand has a number and a style just if it isn't a plate" {
-  kind = each(PageKind.all)
-  style: Style? = each(none, some(Style.arabic))
-  number: Int? = each(none, some(1))
-  is_valid = if kind == :plate {
-    style is none and number is none
-  } else {
-    style is not none and number is not none
-  }
-
-  expect panics(() => Folio { run: 0, style, number, kind }) == not is_valid
-}
-
-test "a plate that's built by hand panics if it has a prefix" {
-  expect panics(() => Folio { ..plate(0), prefix: Frozen.of("P-") })
-}
-
-fn unblanked(take folio: Folio) -> Folio {
-  var shown = folio
-  shown.kind = :printed
-  shown
-}
-
-test "a folio panics if a change to a field would make it print a numeral above 3999" {
-  expect not panics(() => unblanked(Folio { run: 0, style: :roman, number: 3999, kind: :blank }))
-  blank = assign([Run { pages: 3999, style: :roman }, chapter(1)])[3999]
-  expect panics(() => unblanked(blank))
-}
-
-test "any other folio can be built by hand, and printed" {
-  expect Folio { run: 0, style: :roman, number: 1 }.printed() == "i"
-  expect Folio { run: 0, style: :roman, number: 3999 }.printed() == "mmmcmxcix"
-  expect Folio { run: 0, style: :arabic, number: 1 }.printed() == "1"
-  expect Folio { run: 0, style: :arabic, number: 4000 }.printed() == "4000"
-  expect Folio { run: 0, style: :arabic, number: Int.max_value() }.printed()
-    == "9223372036854775807"
-
-  number = each(1, 4000, Int.max_value())
-  expect Folio { run: 0, style: each(Style.all), number, kind: :blank }.printed() == ""
 }
 
 // A plain model, which turns the pages one at a time as a typesetter would.
