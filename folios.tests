@@ -2,6 +2,7 @@ import ./tests/books {
   appendix, arabic, chapter, illustrated_appendix, manual, plate, plates, printed, real_book,
   supplement, two_sections,
 }
+import ./tests/drawing { FewPages, Options, Part, Prefix, prefixed_runs, short_run }
 
 test "roman front matter is followed by a body that restarts in arabic" {
   runs = [Run { pages: 4, style: :roman }, Run { pages: 3, style: :arabic, restarts: true }]
@@ -200,54 +201,14 @@ table Length     | pages: Int {
 }
 
 test "a book gets the same folios, or the same refusal, as from the model" (
-  parts: [(Length, Style, Bool, Bool, RunKind); 6],
+  parts: [(Length, Options); 6],
 ) {
-  runs = parts.map(((length, style, restarts, opens_on_recto, kind)) => Run {
-    pages: length.pages,
-    style,
-    restarts,
-    opens_on_recto,
-    kind,
-  })
-
-  for size in 0..=runs.size {
-    expect outcome(() => assign(runs[..size])) == outcome(() => turn_pages(runs[..size]))
-  }
-}
-
-// A short run that's never refused, so that a book of them has many plates, blanks and restarts.
-data Part { length: FewPages, style: Style, restarts: Bool, opens_on_recto: Bool, kind: RunKind }
-type FewPages = Int where 1 <= it <= 4
-
-// Some of these begin others, and some look like part of a number. None makes a false numeral in a
-// short book.
-table Prefix | text: Str {
-  empty      | ""
-  letter     | "A"
-  dashed     | "A-"
-  numbered   | "A-1"
-  digit      | "1"
-  zero       | "0"
-  hundred    | "c"
-  section    | "§ "
-}
-
-fn prefixed_runs(parts: [(Part, Prefix)]) -> List<Run> {
-  parts.map(((part, prefix)) => Run { ..part.run(), prefix: prefix.text })
-}
-
-fn Part.run(self) -> Run {
-  Run {
-    pages: if @kind == :plates { @length * 2 } else { @length },
-    style: @style,
-    restarts: @restarts and @kind != :plates,
-    opens_on_recto: @opens_on_recto,
-    kind: @kind,
-  }
+  runs = parts.map(((length, options)) => options.run(length.pages))
+  for size in 0..=runs.size { expect_same_outcome(runs[..size]) }
 }
 
 test "a book of short runs gets the same folios as from the model" (parts: [Part; 8]) {
-  runs = parts.map(part => part.run())
+  runs = parts.map(short_run)
   expect assign(runs) == turn_pages(runs)
 }
 
@@ -261,19 +222,17 @@ type RomanWord = i | v | x | l | c | d | m | ix | xl | cm | mmm | mid | vile
 test "a book with prefixes of roman letters is refused just where the model refuses it" (
   parts: [(Part, RomanWord); 4],
 ) {
-  runs = parts.map(((part, word)) => Run { ..part.run(), prefix: word.name })
-  for size in 0..=runs.size {
-    expect outcome(() => assign(runs[..size])) == outcome(() => turn_pages(runs[..size]))
-  }
+  runs = parts.map(((part, word)) => Run { ..short_run(part), prefix: word.name })
+  for size in 0..=runs.size { expect_same_outcome(runs[..size]) }
 }
 
 test "giving runs prefixes changes nothing else about their pages" (parts: [(Part, Prefix); 8]) {
   expect assign(prefixed_runs(parts)).map(folio => Folio { ..folio, prefix: none })
-    == assign(parts.map(((part, _)) => part.run()))
+    == assign(parts.map(((part, _)) => short_run(part)))
 }
 
 test "making pages blind changes nothing else about them" (parts: [Part; 8]) {
-  runs = parts.map(part => part.run())
+  runs = parts.map(short_run)
   shown = runs.map(run => if run.kind == :plates { run } else { Run { ..run, kind: :ordinary } })
   unhidden = assign(runs)
     .map(folio => if folio.kind == :blind { Folio { ..folio, kind: :printed } } else { folio })
@@ -297,7 +256,7 @@ test "plates after any verso change nothing about the other pages" (
   parts: [Part; 5],
   leaves: FewPages,
 ) {
-  runs = parts.map(part => part.run())
+  runs = parts.map(short_run)
   pages = assign(runs).map(folio => Folio { ..folio, run: 0 })
   for place in 0..=pages.size by 2 {
     bound = assign(bind_in(runs, place, plates(leaves * 2))).map(folio => Folio { ..folio, run: 0 })
@@ -324,7 +283,7 @@ fn look_up(book: [Folio], reference: Str) -> Destination {
 }
 
 test "every folio leads where it does in the model" (parts: [Part; 8]) {
-  book = assign(parts.map(part => part.run()))
+  book = assign(parts.map(short_run))
   for number in 1..=book.size + 1 {
     numeral = roman.format(number) else panic("a short book's numbers all have numerals")
     expect follow(book, numeral) == look_up(book, numeral)
@@ -354,18 +313,18 @@ type Room = Int where 0 <= it <= 5
 
 test "a book near the longest gets the same folios, or the same refusal, as from the model" (
   room: Room,
-  parts: [(Room, Style, Bool, Bool, RunKind); 2],
+  parts: [(Room, Options); 2],
 ) {
-  var runs: List<Run> = [arabic(1_000_000 - room)]
-  for (pages, style, restarts, opens_on_recto, kind) in parts {
-    runs.push(Run { pages, style, restarts, opens_on_recto, kind })
-  }
-
-  expect outcome(() => assign(runs)) == outcome(() => turn_pages(runs))
+  runs = [arabic(1_000_000 - room)] + parts.map(((pages, options)) => options.run(pages))
+  expect_same_outcome(runs)
 }
 
 type Outcome = numbered(List<Folio>) | refused(Refusal)
 
 fn outcome(number_book: fn() -> List<Folio> fails Refusal) -> Outcome {
   :numbered(number_book() catch refusal { return :refused(refusal) })
+}
+
+fn expect_same_outcome(runs: [Run]) {
+  expect outcome(() => assign(runs)) == outcome(() => turn_pages(runs))
 }
