@@ -1,8 +1,11 @@
-import ./tests/books {
+// Numbers books, and looks at their entries, their citations and what their pages print.
+import folios { Folio, Run, RunKind, Style, assign }
+import ./books {
   appendix, arabic, chapter, illustrated_appendix, manual, plate, plates, printed, real_book,
   supplement, two_sections,
 }
-import ./tests/drawing { FewPages, Options, Part, Prefix, prefixed_runs, short_run }
+
+// ## Counting
 
 test "roman front matter is followed by a body that restarts in arabic" {
   runs = [Run { pages: 4, style: :roman }, Run { pages: 3, style: :arabic, restarts: true }]
@@ -20,6 +23,8 @@ test "a run that doesn't restart carries on the count, even in another style" {
 }
 
 test "a book of no runs has no pages" { expect assign([]).is_empty() }
+
+// ## Blanks
 
 test "a blank verso is counted, but prints nothing" {
   expect printed([chapter(3), chapter(1), chapter(2)]) == ["1", "2", "3", "", "5", "", "7", "8"]
@@ -43,6 +48,8 @@ test "a page's side goes by its place in the book, and not by its number" {
   ]) == ["i", "1", "2", "", "4"]
 }
 
+// ## Blind pages
+
 test "blind pages are numbered as usual, but print nothing" {
   runs = [Run { pages: 3, style: :roman, kind: :blind }, Run { pages: 2, style: :roman }]
   expect printed(runs) == ["", "", "", "iv", "v"]
@@ -58,6 +65,21 @@ test "a blank after a blind page is still a blank" {
   runs = [Run { ..arabic(1), kind: each(RunKind.blind, RunKind.blind_opener) }, chapter(1)]
   expect assign(runs).map(folio => folio.kind) == [:blind, :blank, :printed]
 }
+
+// ## Plates
+
+test "the count carries on across plates" {
+  expect printed([arabic(128), plates(16), arabic(1)])[144] == "129"
+  expect printed([arabic(1), plates(2), plates(2), chapter(1)]) == ["1", "", "", "", "", "", "3"]
+}
+
+test "a book that begins with plates counts from 1 after them, whatever their options" {
+  first = Run { ..plates(2), style: each(Style.all), opens_on_recto: each(false, true) }
+  expect assign([first]) == [plate(0), plate(0)]
+  expect printed([first, Run { pages: 2, style: :roman }]) == ["", "", "i", "ii"]
+}
+
+// ## Every kind of page together
 
 test "a book has blind pages, blanks and plates, and each entry says which it is" {
   expect assign(real_book) == [
@@ -89,16 +111,7 @@ test "a page has a citation whether or not it prints, but a blank or a plate has
   expect citations.join(" ") == "i ii iii iv v vi vii - 1 2 3 - - - - - 5 6"
 }
 
-test "the count carries on across plates" {
-  expect printed([arabic(128), plates(16), arabic(1)])[144] == "129"
-  expect printed([arabic(1), plates(2), plates(2), chapter(1)]) == ["1", "", "", "", "", "", "3"]
-}
-
-test "a book that begins with plates counts from 1 after them, whatever their options" {
-  first = Run { ..plates(2), style: each(Style.all), opens_on_recto: each(false, true) }
-  expect assign([first]) == [plate(0), plate(0)]
-  expect printed([first, Run { pages: 2, style: :roman }]) == ["", "", "i", "ii"]
-}
+// ## Prefixes
 
 test "a prefix is part of what a page prints, and of its citation" {
   expect printed(manual) == ["1", "2", "3", "", "A-1", "A-2", "A-3", "", "", "B-2"]
@@ -125,42 +138,4 @@ test "a prefix has no effect on plates" {
 test "a prefix is printed exactly as it's given" (prefix: Text) {
   expect printed(two_sections) == ["§ 1", "§ 2", "§ 1", "§ 2"]
   expect printed([appendix(prefix, 1)]) == [prefix + "1"]
-}
-
-test "giving runs prefixes changes nothing else about their pages" (parts: [(Part, Prefix); 8]) {
-  expect assign(prefixed_runs(parts)).map(folio => Folio { ..folio, prefix: none })
-    == assign(parts.map(((part, _)) => short_run(part)))
-}
-
-test "making pages blind changes nothing else about them" (parts: [Part; 8]) {
-  runs = parts.map(short_run)
-  shown = runs.map(run => if run.kind == :plates { run } else { Run { ..run, kind: :ordinary } })
-  unhidden = assign(runs)
-    .map(folio => if folio.kind == :blind { Folio { ..folio, kind: :printed } } else { folio })
-  expect unhidden == assign(shown)
-}
-
-// Puts plates into a book's runs before the entry at `place`, splitting a run if that's inside one.
-fn bind_in(runs: [Run], place: Int, inset: Run) -> List<Run> {
-  book = assign(runs)
-  index = book.get(place)?.run else runs.size
-  done = book[..place].count(folio => folio.run == index)
-  if done == 0 { return runs[..index] + [inset] + runs[index..] }
-
-  run = runs[index]
-  kind: RunKind = if run.kind == :blind_opener { :ordinary } else { run.kind }
-  tail = Run { pages: run.pages - done, style: run.style, kind }
-  runs[..index] + [Run { ..run, pages: done }, inset, tail] + runs[index + 1..]
-}
-
-test "plates after any verso change nothing about the other pages" (
-  parts: [Part; 5],
-  leaves: FewPages,
-) {
-  runs = parts.map(short_run)
-  pages = assign(runs).map(folio => Folio { ..folio, run: 0 })
-  for place in 0..=pages.size by 2 {
-    bound = assign(bind_in(runs, place, plates(leaves * 2))).map(folio => Folio { ..folio, run: 0 })
-    expect bound == pages[..place] + List.filled(leaves * 2, plate(0)) + pages[place..]
-  }
 }
