@@ -11,16 +11,19 @@ fn numbered(runs: [Run]) -> Job { Job { runs, book: folios.assign(runs) } }
 
 type Format = json | binary
 
-fn reloaded(job: Job, format: Format) -> Job? {
+// Saves a Job, or a record of another program's, and loads it as a Job.
+fn loaded_from<T: Json + Bytes<bytes.Anywhere>>(saved: T, format: Format) -> Job? {
   match format {
-    :json => json.try_decode<Job>(json.encode(job))
-    :binary => bytes.try_decode<Job>(bytes.encode(job))
+    :json => json.try_decode<Job>(json.encode(saved))
+    :binary => bytes.try_decode<Job>(bytes.encode(saved))
   }
 }
 
 fn printed(saved: Str) -> List<Text> {
   folios.assign(json.decode<Job>(saved).runs).map(folio => folio.printed())
 }
+
+// ## Saving and loading back
 
 test "runs load from JSON, with a prefix or without" {
   expect printed(`{"runs":[{"pages":3,"style":"roman"}]}`) == ["i", "ii", "iii"]
@@ -41,7 +44,7 @@ test "a book with prefixes loads back equal, and its references still lead to th
     Run { ..appendix, pages: 2, prefix: "B-", kind: :blind_opener },
   ])
 
-  loaded = reloaded(job, each(Format.all)) else panic("the job didn't load")
+  loaded = loaded_from(job, each(Format.all)) else panic("the job didn't load")
   expect loaded == job and loaded.book.size == 12
   expect folios.follow(loaded.book, "A-2") == :page(5)
   expect folios.follow(loaded.book, "B-1") == :page(10)
@@ -52,8 +55,14 @@ test "a book with prefixes loads back equal, and its references still lead to th
 
 test "a prefix loads back exactly, even if it has to be escaped" {
   job = numbered([Run { pages: 1, style: :arabic, prefix: each(`a"b`, "a\nb", `a\`, "§ ") }])
-  expect reloaded(job, each(Format.all)) == job
+  expect loaded_from(job, each(Format.all)) == job
 }
+
+test "any runs and entries load back equal" (job: Job) {
+  for format in Format.all { expect loaded_from(job, format) == job }
+}
+
+// ## What was saved before there were prefixes
 
 const old_runs: List<Run> = [
   Run { pages: 1, style: :roman },
@@ -74,29 +83,6 @@ test "runs and entries that were saved as bytes before there were prefixes still
     + "d5930201c087b4a305503b2f3e2cbee6d2e2d3c062310100c0154400c0e3f00200c087b400c0d5930100c087b401"
   saved = codec.from_hex(hex) else panic("the saved bytes are in hex")
   expect bytes.try_decode<Job>(saved) == numbered(old_runs)
-}
-
-test "an entry that couldn't be built by hand fails to load, and doesn't stop the program" {
-  entry = each(
-    `{"run":0,"number":0,"style":"roman","kind":"printed"}`,
-    `{"run":0,"number":4000,"style":"roman","kind":"printed"}`,
-    `{"run":0,"number":3,"style":"roman","kind":"plate"}`,
-    `{"run":0,"kind":"plate","prefix":"A-"}`,
-  )
-
-  expect json.decode<Job>(`{"book":[` + entry + "]}") fails json.Error { .. }
-}
-
-test "any runs and entries load back equal" (job: Job) {
-  for format in Format.all { expect reloaded(job, format) == job }
-}
-
-// Saves a record of another program's, and loads it as a Job.
-fn loaded_from<T: Json + Bytes<bytes.Anywhere>>(saved: T, format: Format) -> Job? {
-  match format {
-    :json => json.try_decode<Job>(json.encode(saved))
-    :binary => bytes.try_decode<Job>(bytes.encode(saved))
-  }
 }
 
 // These have the fields that a run and an entry had before there were prefixes.
@@ -127,6 +113,19 @@ test "any job that was saved before there were prefixes loads the same, and has 
   }
 
   for format in Format.all { expect loaded_from(before, format) == expected }
+}
+
+// ## Damaged entries
+
+test "an entry that couldn't be built by hand fails to load, and doesn't stop the program" {
+  entry = each(
+    `{"run":0,"number":0,"style":"roman","kind":"printed"}`,
+    `{"run":0,"number":4000,"style":"roman","kind":"printed"}`,
+    `{"run":0,"number":3,"style":"roman","kind":"plate"}`,
+    `{"run":0,"kind":"plate","prefix":"A-"}`,
+  )
+
+  expect json.decode<Job>(`{"book":[` + entry + "]}") fails json.Error { .. }
 }
 
 // This has an entry's fields and none of its rules, as a damaged file might.
