@@ -1,8 +1,8 @@
 // Follows references to their pages.
 import folios { Folio, Run, assign, follow }
 import ./books {
-  appendix, arabic, chapter, illustrated_appendix, manual, plates, real_book, roman_appendix,
-  supplement, two_sections,
+  appendix, arabic, chapter, illustrated_appendix, manual, plates, printed, real_book,
+  roman_appendix, supplement, two_sections,
 }
 
 // ## The five answers
@@ -23,6 +23,14 @@ test "a citation that several pages have is ambiguous, but a blank doesn't make 
 
   third = Run { ..arabic(2), restarts: true, kind: :blind }
   expect follow(assign(runs + [third]), "2") == :ambiguous([1, 5, 9])
+}
+
+test "several blanks with one number are still called blank, and not ambiguous" {
+  book =
+    assign([arabic(3), Run { ..chapter(3), restarts: true }, Run { ..chapter(1), restarts: true }])
+  expect book[each(3, 7)] is Folio { number: some(4), kind: :blank, .. }
+  expect follow(book, "4") == :blank
+  expect follow(book, "1") == :ambiguous([0, 4, 8])
 }
 
 test "a reference to a blank is called blank" {
@@ -100,6 +108,42 @@ test "a prefix that only plates ask for isn't one of the book's" {
 
 test "a citation leads back, whatever its prefix" (prefix: Text) {
   expect follow(assign([appendix(prefix, 2)]), prefix + "2") == :page(1)
+}
+
+// The prefix "A-" stops and comes back, and is then followed directly by another.
+const changing_prefixes: List<Run> = [
+  Run { ..arabic(2), prefix: "A-" },
+  arabic(2),
+  Run { ..arabic(2), prefix: "A-", restarts: true },
+  Run { ..arabic(2), prefix: "B-" },
+]
+
+test "each page is matched by its own prefix, however often the prefix changes" {
+  expect printed(changing_prefixes) == ["A-1", "A-2", "3", "4", "A-1", "A-2", "B-3", "B-4"]
+
+  book = assign(changing_prefixes)
+  expect follow(book, "A-2") == :ambiguous([1, 5])
+  expect follow(book, "3") == :page(2)
+  expect follow(book, "B-3") == :page(6)
+  expect follow(book, each("A-3", "1")) == :no_such_page
+}
+
+test "in a part of a book, only that part's pages and prefixes count" {
+  book = assign(changing_prefixes)
+  expect follow(book[4..], "A-2") == :page(1)
+  expect follow(book[4..], "3") == :no_such_page
+  expect follow(book[..4], "B-3") == :not_a_folio
+}
+
+test "a prefix is found on both sides of some plates, and on the blank before them" {
+  front = Run { pages: 3, style: :roman, prefix: "S" }
+  runs = [front, plates(2), Run { ..front, pages: 2, kind: :blind_opener }]
+  expect printed(runs) == ["Si", "Sii", "Siii", "", "", "", "", "Svi"]
+
+  book = assign(runs)
+  expect follow(book, "Siv") == :blank
+  expect follow(book, "Sv") == :page(6)
+  expect follow(book, "iv") == :no_such_page
 }
 
 // ## Prefixes that look like part of a number

@@ -175,6 +175,12 @@ test "a prefix of roman letters is accepted if it makes no false numeral" {
   expect assign([Run { ..plates(4), style: :roman, prefix: "i" }]).size == 4
 }
 
+test "a blank can move a run on to a false numeral" {
+  last = Run { pages: 2, style: :roman, prefix: "x" }
+  expect printed([arabic(27), last])[27..] == ["xxxviii", "xxxix"]
+  expect assign([arabic(27), Run { ..last, opens_on_recto: true }]) fails :false_numeral(1)
+}
+
 // ## Which run and which reason are named
 
 test "the first run at fault is named, whatever its reason" {

@@ -30,6 +30,20 @@ test "runs load from JSON, with a prefix or without" {
   expect printed(`{"runs":[{"pages":2,"style":"arabic","prefix":"A-"}]}`) == ["A-1", "A-2"]
 }
 
+test "runs that would be refused still load" {
+  job = json.decode<Job>(`{"runs":[{"pages":3,"style":"arabic","kind":"plates"}]}`)
+  expect folios.assign(job.runs) fails :odd_plates(0)
+}
+
+test "without a prefix, a run is saved with an empty one, and an entry with no such field" {
+  run = Run { pages: 1, style: :roman }
+  expect json.encode(run)
+    == `{"pages":1,"style":"roman","restarts":false,"opens_on_recto":false,`
+      + `"kind":"ordinary","prefix":""}`
+  expect json.encode(folios.assign([run])[0])
+    == `{"run":0,"number":1,"style":"roman","kind":"printed"}`
+}
+
 test "a prefix is saved as a field named prefix" {
   saved = json.parse(json.encode(numbered([Run { pages: 1, style: :arabic, prefix: "A-" }])))
   expect saved.at(each("runs", "book")).item(0).at("prefix").text() == "A-"
