@@ -162,7 +162,7 @@ pub fn assign(runs: [Run]) -> List<Folio> fails Refusal {
       and is_well_formed(runs[index])
       and not lacks_numeral(runs, index)
       and page_count(runs[..index + 1]) <= 1_000_000
-      and has_false_numeral(runs, index)
+      and run_would_cite_false_numeral(runs, index)
       and not runs[index].prefix.is_empty()
   }
 
@@ -171,6 +171,7 @@ pub fn assign(runs: [Run]) -> List<Folio> fails Refusal {
   }
 
   claim if succeeds { is_in_order(result, runs) and counts_up(result, runs) }
+  claim if succeeds { has_right_styles(result, runs) }
   claim if succeeds { has_right_kinds(result, runs) and plates_are_leaves(result) }
   claim if succeeds {
     has_right_prefixes(result, runs) and cites_no_false_numeral(result)
@@ -231,7 +232,7 @@ pub fn assign(runs: [Run]) -> List<Folio> fails Refusal {
 
     if not is_plates
         and run.style == :roman
-        and makes_false_numeral(run.prefix, counted + 1, counted + run.pages) {
+        and prefix_makes_false_numeral(run.prefix, counted + 1, counted + run.pages) {
       fail :false_numeral(index)
     }
 
@@ -266,7 +267,7 @@ pub fn assign(runs: [Run]) -> List<Folio> fails Refusal {
 // Returns whether a prefix would run into one of these pages' numerals, and make a false one such
 // as "iiii" or "vx". A citation has to lead back to its page, and a false numeral must never lead
 // to one.
-fn makes_false_numeral(prefix: Str, first: Int, last: Int) -> Bool {
+fn prefix_makes_false_numeral(prefix: Str, first: Int, last: Int) -> Bool {
   require 1 <= first <= last <= roman.largest
 
   claim result
@@ -297,7 +298,7 @@ table page_kind(run: RunKind, page: Int) -> PageKind {
 pub fn Folio.printed(self) -> Text {
   claim never panics
   claim result.is_empty() == (@kind != :printed)
-  claim if @kind == :printed { is_number_of(self, result.bytes) }
+  claim if @kind == :printed { reads_as(self, result.bytes) }
 
   if @kind != :printed { return "" }
   @citation() else panic("a printed page always has a citation")
@@ -308,7 +309,7 @@ pub fn Folio.printed(self) -> Text {
 pub fn Folio.citation(self) -> Text? {
   claim never panics
   claim (result is none) == (@kind is :blank | :plate)
-  claim if result is some(text) { is_number_of(self, text.bytes) }
+  claim if result is some(text) { reads_as(self, text.bytes) }
 
   if @kind is :blank | :plate { return none }
   number = @number else panic("only a plate has no number")
@@ -347,13 +348,12 @@ pub fn follow(book: [Folio], reference: Str) -> Destination {
   }
 
   claim if result is :blank {
-    (any folio in book {
-      folio.kind == :blank and is_number_of(folio, reference.bytes)
-    }) and every folio in book { not is_cited_as(folio, reference.bytes) }
+    (any folio in book { folio.kind == :blank and reads_as(folio, reference.bytes) })
+      and every folio in book { not is_cited_as(folio, reference.bytes) }
   }
 
   claim if result is :not_a_folio | :no_such_page {
-    every folio in book { not is_number_of(folio, reference.bytes) }
+    every folio in book { not reads_as(folio, reference.bytes) }
   }
 
   plain = read_folio(reference)
@@ -371,7 +371,7 @@ pub fn follow(book: [Folio], reference: Str) -> Destination {
     }
 
     invariant has_blank == any page in 0..at {
-      book[page].kind == :blank and is_number_of(book[page], reference.bytes)
+      book[page].kind == :blank and reads_as(book[page], reference.bytes)
     }
 
     if folio.prefix is some(prefix) {
@@ -416,7 +416,7 @@ fn read_folio_after(prefix: Str, reference: Str) -> Reading? {
 fn read_folio(text: Str) -> Reading? {
   claim is_reading_of(result, [], text.bytes)
 
-  if is_arabic_folio(text) {
+  if is_arabic_number(text) {
     proof digits_write_back(text.bytes)
     return Reading { style: :arabic, number: text.to_int() }
   }
@@ -424,15 +424,15 @@ fn read_folio(text: Str) -> Reading? {
   Reading { style: :roman, number: try roman.parse(text) }
 }
 
-fn is_arabic_folio(text: Str) -> Bool {
-  claim result == is_digits(text.bytes)
+fn is_arabic_number(text: Str) -> Bool {
+  claim result == spells_arabic_number(text.bytes)
 
   text.get(0) is some('1'..='9') and text.bytes.all(byte => byte.is_digit())
 }
 
 // Digits that don't begin with 0 are the only way to write their number.
 proof fn digits_write_back(text: [u8]) {
-  require is_digits(text)
+  require spells_arabic_number(text)
 
   claim parsed_int(text) is some(number) and text == signed_decimal(number)
 
@@ -443,7 +443,7 @@ proof fn digits_write_back(text: [u8]) {
 // The claims above are written in terms of these definitions, which are never compiled.
 
 // The text is this entry's prefix, and then its number in its style.
-spec fn is_number_of(folio: Folio, text: [u8]) -> Bool {
+spec fn reads_as(folio: Folio, text: [u8]) -> Bool {
   folio.number is some(number)
     and folio.style is some(style)
     and is_written_as(prefix_of(folio), number, style, text)
@@ -463,30 +463,31 @@ spec fn prefix_of(folio: Folio) -> [u8] {
 // There's a reading just if the text is this prefix and then a folio, and comparing a number and a
 // style with it is as good as comparing text.
 spec fn is_reading_of(reading: Reading?, prefix: [u8], text: [u8]) -> Bool {
-  (reading is not none) == is_folio_after(prefix, text) and every number in 1..=Int.max_value() {
-    is_written_as(prefix, number, :roman, text)
-        == (reading is some(r) and r.style == :roman and r.number == number)
-      and is_written_as(prefix, number, :arabic, text)
-        == (reading is some(r) and r.style == :arabic and r.number == number)
-  }
+  (reading is not none) == spells_folio_after(prefix, text)
+    and every number in 1..=Int.max_value() {
+      is_written_as(prefix, number, :roman, text)
+          == (reading is some(r) and r.style == :roman and r.number == number)
+        and is_written_as(prefix, number, :arabic, text)
+          == (reading is some(r) and r.style == :arabic and r.number == number)
+    }
 }
 
 // The entry is a page that can be cited, and the text is its citation.
 internal spec fn is_cited_as(folio: Folio, text: [u8]) -> Bool {
-  folio.kind is :printed | :blind and is_number_of(folio, text)
+  folio.kind is :printed | :blind and reads_as(folio, text)
 }
 
 // The text is a folio, either alone or after a prefix that one of the book's entries has.
 spec fn is_reference(book: [Folio], text: [u8]) -> Bool {
-  is_folio(text) or any folio in book { is_folio_after(prefix_of(folio), text) }
+  spells_folio(text) or any folio in book { spells_folio_after(prefix_of(folio), text) }
 }
 
-spec fn is_folio_after(prefix: [u8], text: [u8]) -> Bool {
-  prefix.size <= text.size and text[..prefix.size] == prefix and is_folio(text[prefix.size..])
+spec fn spells_folio_after(prefix: [u8], text: [u8]) -> Bool {
+  prefix.size <= text.size and text[..prefix.size] == prefix and spells_folio(text[prefix.size..])
 }
 
-// The text is a canonical numeral, or ASCII digits alone that don't begin with 0.
-internal spec fn is_folio(text: [u8]) -> Bool { is_numeral(text) or is_digits(text) }
+// The text is a folio without a prefix, in either style.
+internal spec fn spells_folio(text: [u8]) -> Bool { is_numeral(text) or spells_arabic_number(text) }
 
 spec fn is_numeral(text: [u8]) -> Bool {
   any number in 1..=3999 { text == roman.numeral(number) }
@@ -501,7 +502,8 @@ internal spec fn has_only_roman_letters(text: [u8]) -> Bool {
   every byte in text { byte is 'i' | 'v' | 'x' | 'l' | 'c' | 'd' | 'm' }
 }
 
-spec fn is_digits(text: [u8]) -> Bool {
+// The text is ASCII digits alone, and doesn't begin with 0.
+spec fn spells_arabic_number(text: [u8]) -> Bool {
   text.size > 0 and text[0] != '0' and every byte in text { '0' <= byte <= '9' }
 }
 
@@ -512,12 +514,17 @@ spec fn has_every_page(folios: [Folio], runs: [Run]) -> Bool {
   }
 }
 
-// Each entry but a plate has the style of its run, and the runs come in the order that they were
-// given.
+// Each entry belongs to one of the runs, and the runs come in the order that they were given.
 spec fn is_in_order(folios: [Folio], runs: [Run]) -> Bool {
-  (every folio in folios {
+  (every folio in folios { folio.run < runs.size })
+    and every at in 1..folios.size { folios[at - 1].run <= folios[at].run }
+}
+
+// Each entry but a plate has the style of its run.
+spec fn has_right_styles(folios: [Folio], runs: [Run]) -> Bool {
+  every folio in folios {
     folio.run < runs.size and (folio.kind == :plate or folio.style == runs[folio.run].style)
-  }) and every at in 1..folios.size { folios[at - 1].run <= folios[at].run }
+  }
 }
 
 // Each entry has the prefix of its run. It's none for a plate, or if the run's is empty.
@@ -611,7 +618,7 @@ spec fn can_number(runs: [Run], index: Int) -> Bool {
     and is_well_formed(run)
     and not lacks_numeral(runs, index)
     and page_count(runs[..index + 1]) <= 1_000_000
-    and not has_false_numeral(runs, index)
+    and not run_would_cite_false_numeral(runs, index)
 }
 
 // Nothing is wrong with the run by itself.
@@ -631,7 +638,8 @@ spec fn lacks_numeral(runs: [Run], index: Int) -> Bool {
 }
 
 // The run at this index is numbered in roman, and its prefix would give a page a false numeral.
-spec fn has_false_numeral(runs: [Run], index: Int) -> Bool {
+// This looks at the runs alone, and `cites_no_false_numeral` looks at the entries that they get.
+spec fn run_would_cite_false_numeral(runs: [Run], index: Int) -> Bool {
   runs.get(index) is some(run) and run.kind != :plates and run.style == :roman and {
     last = last_number(runs[..index + 1])
     any number in last - run.pages + 1..=last {

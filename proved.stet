@@ -257,7 +257,8 @@ pub proof fn book_without_prefixes_has_none(runs: [Run], reference: Str) {
   claim not (folios.assign(runs) fails :false_numeral(_))
   claim if folios.assign(runs) returns book {
     (every folio in book { folio.prefix is none })
-      and (folios.follow(book, reference) is :not_a_folio) == not folios.is_folio(reference.bytes)
+      and (folios.follow(book, reference) is :not_a_folio)
+        == not folios.spells_folio(reference.bytes)
   }
 }
 

@@ -50,7 +50,8 @@ fn turn_pages(runs: [Run]) -> List<Folio> fails Refusal {
 
     if book.size > 1_000_000 { fail :too_long(index) }
 
-    if run.prefix != "" and book.last_items(run.pages).any(folio => has_false_numeral_on(folio)) {
+    if run.prefix != ""
+        and book.last_items(run.pages).any(folio => entry_cites_false_numeral(folio)) {
       fail :false_numeral(index)
     }
   }
@@ -64,7 +65,8 @@ fn prefix_of_pages(run: Run) -> Frozen<Text>? {
 
 const roman_letters = ascii_set("ivxlcdm")
 
-fn has_false_numeral_on(folio: Folio) -> Bool {
+// Goes by the text of a finished entry, where `assign` has to tell before it makes any.
+fn entry_cites_false_numeral(folio: Folio) -> Bool {
   folio.citation() is some(text)
     and text.trim_chars(roman_letters) == ""
     and roman.parse(text) is none
@@ -163,11 +165,11 @@ test "every prefixed folio leads where it does in the model" (parts: [(Part, Pre
     for number in 1..=book.size + 1 {
       numeral = roman.format(number) else panic("a short book's numbers all have numerals")
       for reference in ["{prefix.text}{numeral}", "{prefix.text}{number}"] {
-        is_folio = prefixes.any(
+        can_be_read = prefixes.any(
           known => reference.strip_prefix(known) is some(rest) and follow([], rest) != :not_a_folio
         )
         expect follow(book, reference)
-          == if is_folio { look_up(book, reference) } else { :not_a_folio }
+          == if can_be_read { look_up(book, reference) } else { :not_a_folio }
       }
     }
   }
