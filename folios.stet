@@ -10,6 +10,10 @@ import bytes { Bytes }
 import json { Json }
 import ./roman
 
+// The claims are written in terms of these definitions, which are never compiled. Some look like
+// copies of the code that they check, and have to stay separate, or one slip would change both.
+part definitions/citations, definitions/entries, definitions/faults, definitions/layout
+
 // The most physical pages that a book can have, counting its blanks.
 pub const max_pages = 1_000_000
 
@@ -439,266 +443,3 @@ proof fn digits_write_back(text: [u8]) {
   // This is std's law that a number has one decimal spelling without leading zeros.
   one_decimal(text)
 }
-
-// The claims above are written in terms of these definitions, which are never compiled.
-
-// The text is this entry's prefix, and then its number in its style.
-spec fn reads_as(folio: Folio, text: [u8]) -> Bool {
-  folio.number is some(number)
-    and folio.style is some(style)
-    and is_written_as(prefix_of(folio), number, style, text)
-}
-
-spec fn is_written_as(prefix: [u8], number: Int, style: Style, text: [u8]) -> Bool {
-  match style {
-    :roman => number <= 3999 and text == prefix + roman.numeral(number)
-    :arabic => text == prefix + signed_decimal(number)
-  }
-}
-
-spec fn prefix_of(folio: Folio) -> [u8] {
-  if folio.prefix is some(prefix) { prefix.value.bytes } else { [] }
-}
-
-// There's a reading just if the text is this prefix and then a folio, and comparing a number and a
-// style with it is as good as comparing text.
-spec fn is_reading_of(reading: Reading?, prefix: [u8], text: [u8]) -> Bool {
-  (reading is not none) == spells_folio_after(prefix, text)
-    and every number in 1..=Int.max_value() {
-      is_written_as(prefix, number, :roman, text)
-          == (reading is some(r) and r.style == :roman and r.number == number)
-        and is_written_as(prefix, number, :arabic, text)
-          == (reading is some(r) and r.style == :arabic and r.number == number)
-    }
-}
-
-// The entry is a page that can be cited, and the text is its citation.
-internal spec fn is_cited_as(folio: Folio, text: [u8]) -> Bool {
-  folio.kind is :printed | :blind and reads_as(folio, text)
-}
-
-// The text is a folio, either alone or after a prefix that one of the book's entries has.
-spec fn is_reference(book: [Folio], text: [u8]) -> Bool {
-  spells_folio(text) or any folio in book { spells_folio_after(prefix_of(folio), text) }
-}
-
-spec fn spells_folio_after(prefix: [u8], text: [u8]) -> Bool {
-  prefix.size <= text.size and text[..prefix.size] == prefix and spells_folio(text[prefix.size..])
-}
-
-// The text is a folio without a prefix, in either style.
-internal spec fn spells_folio(text: [u8]) -> Bool { is_numeral(text) or spells_arabic_number(text) }
-
-spec fn is_numeral(text: [u8]) -> Bool {
-  any number in 1..=3999 { text == roman.numeral(number) }
-}
-
-// The text has only roman letters, but isn't a canonical numeral.
-internal spec fn is_false_numeral(text: [u8]) -> Bool {
-  has_only_roman_letters(text) and not is_numeral(text)
-}
-
-internal spec fn has_only_roman_letters(text: [u8]) -> Bool {
-  every byte in text { byte is 'i' | 'v' | 'x' | 'l' | 'c' | 'd' | 'm' }
-}
-
-// The text is ASCII digits alone, and doesn't begin with 0.
-spec fn spells_arabic_number(text: [u8]) -> Bool {
-  text.size > 0 and text[0] != '0' and every byte in text { '0' <= byte <= '9' }
-}
-
-// Each run has as many entries as it has pages, apart from blanks.
-spec fn has_every_page(folios: [Folio], runs: [Run]) -> Bool {
-  every index, run in runs {
-    folios.count(folio => folio.run == index and folio.kind != :blank) == run.pages
-  }
-}
-
-// Each entry belongs to one of the runs, and the runs come in the order that they were given.
-spec fn is_in_order(folios: [Folio], runs: [Run]) -> Bool {
-  (every folio in folios { folio.run < runs.size })
-    and every at in 1..folios.size { folios[at - 1].run <= folios[at].run }
-}
-
-// Each entry but a plate has the style of its run.
-spec fn has_right_styles(folios: [Folio], runs: [Run]) -> Bool {
-  every folio in folios {
-    folio.run < runs.size and (folio.kind == :plate or folio.style == runs[folio.run].style)
-  }
-}
-
-// Each entry has the prefix of its run. It's none for a plate, or if the run's is empty.
-spec fn has_right_prefixes(folios: [Folio], runs: [Run]) -> Bool {
-  every folio in folios {
-    runs.get(folio.run) is some(run)
-      and (folio.prefix is none) == (folio.kind == :plate or run.prefix.is_empty())
-      and (folio.kind == :plate or prefix_of(folio) == run.prefix.bytes)
-  }
-}
-
-// No page's prefix and numeral run together into a false numeral.
-spec fn cites_no_false_numeral(folios: [Folio]) -> Bool {
-  every folio in folios {
-    if folio.kind != :blank and folio.style == :roman and folio.number is some(number) {
-      not is_false_numeral(prefix_of(folio) + roman.numeral(number))
-    }
-  }
-}
-
-// The book's first counted page is 1, and so is that of a run that restarts. Any other adds exactly
-// one to the counted page before it.
-spec fn counts_up(folios: [Folio], runs: [Run]) -> Bool {
-  every at, folio in folios {
-    starts_over = opened_run(folios, runs, at) is some(run) and run.restarts
-    if folio.number is some(number) {
-      number == if starts_over { 1 } else { last_counted(folios[..at]) + 1 }
-    }
-  }
-}
-
-// The number of the last of these entries that has one, or else 0.
-internal spec fn last_counted(folios: [Folio]) -> Int {
-  last = folios.last() else return 0
-  last.number else last_counted(folios[..folios.size - 1])
-}
-
-// A page is blind just if it's in a blind run, or is the first of a blind opener. A run of
-// plates has nothing but plates, and no other run has any.
-spec fn has_right_kinds(folios: [Folio], runs: [Run]) -> Bool {
-  every at, folio in folios {
-    runs.get(folio.run) is some(run) and match folio.kind {
-      :printed => run.kind == :ordinary
-        or (run.kind == :blind_opener and opened_run(folios, runs, at) is none)
-      :blind => run.kind == :blind
-        or (run.kind == :blind_opener and opened_run(folios, runs, at) is not none)
-      :blank => run.kind != :plates
-      :plate => run.kind == :plates
-    }
-  }
-}
-
-// The other side of a plate is always a plate.
-spec fn plates_are_leaves(folios: [Folio]) -> Bool {
-  every at, folio in folios {
-    if folio.kind == :plate {
-      folios.get(if at % 2 == 0 { at + 1 } else { at - 1 }) is some(other) and other.kind == :plate
-    }
-  }
-}
-
-// A run that has to open on a recto does.
-spec fn opens_on_rectos(folios: [Folio], runs: [Run]) -> Bool {
-  every at in 0..folios.size {
-    if opened_run(folios, runs, at) is some(run) and needs_recto(run) { at % 2 == 0 }
-  }
-}
-
-// A blank is always a verso, and faces the first page of a run that has to open on a recto.
-spec fn needs_every_blank(folios: [Folio], runs: [Run]) -> Bool {
-  every at, folio in folios {
-    if folio.kind == :blank {
-      at % 2 == 1
-        and folios[at - 1].run == folio.run
-        and opened_run(folios, runs, at + 1) is some(run)
-        and needs_recto(run)
-    }
-  }
-}
-
-// The run whose first page is at this position, if there is one.
-spec fn opened_run(folios: [Folio], runs: [Run], at: Int) -> Run? {
-  folio = try folios.get(at)
-  if at > 0 and folios[at - 1].run == folio.run { none } else { runs.get(folio.run) }
-}
-
-// A run has to be well formed, and needs a numeral if it's roman. It has to end within the longest
-// book, and give no page a false numeral.
-spec fn can_number(runs: [Run], index: Int) -> Bool {
-  runs.get(index) is some(run)
-    and is_well_formed(run)
-    and not lacks_numeral(runs, index)
-    and page_count(runs[..index + 1]) <= 1_000_000
-    and not run_would_cite_false_numeral(runs, index)
-}
-
-// Nothing is wrong with the run by itself.
-spec fn is_well_formed(run: Run) -> Bool {
-  run.pages >= 1 and not has_odd_plates(run) and not restarts_plates(run)
-}
-
-spec fn has_odd_plates(run: Run) -> Bool { run.kind == :plates and run.pages % 2 != 0 }
-spec fn restarts_plates(run: Run) -> Bool { run.kind == :plates and run.restarts }
-
-// The run at this index is numbered in roman, and would end on a page that has no numeral.
-spec fn lacks_numeral(runs: [Run], index: Int) -> Bool {
-  runs.get(index) is some(run)
-    and run.kind != :plates
-    and run.style == :roman
-    and last_number(runs[..index + 1]) > 3999
-}
-
-// The run at this index is numbered in roman, and its prefix would give a page a false numeral.
-// This looks at the runs alone, and `cites_no_false_numeral` looks at the entries that they get.
-spec fn run_would_cite_false_numeral(runs: [Run], index: Int) -> Bool {
-  runs.get(index) is some(run) and run.kind != :plates and run.style == :roman and {
-    last = last_number(runs[..index + 1])
-    any number in last - run.pages + 1..=last {
-      is_false_numeral(run.prefix.bytes + roman.numeral(number))
-    }
-  }
-}
-
-// The run at this index can't be numbered, and all those before it can.
-spec fn is_first_at_fault(runs: [Run], index: Int) -> Bool {
-  0 <= index < runs.size
-    and not can_number(runs, index)
-    and every earlier in 0..index { can_number(runs, earlier) }
-}
-
-// How many physical pages a book of these runs has.
-internal spec fn page_count(runs: [Run]) -> Int {
-  last = runs.last() else return 0
-  before = page_count(runs[..runs.size - 1])
-  before + blanks_before(last, before) + last.pages
-}
-
-// The number of such a book's last counted page.
-internal spec fn last_number(runs: [Run]) -> Int {
-  last = runs.last() else return 0
-  if last.restarts { return last.pages }
-  earlier = runs[..runs.size - 1]
-  before = last_number(earlier) + blanks_before(last, page_count(earlier))
-  if last.kind == :plates { before } else { before + last.pages }
-}
-
-// The number at this position of such a book, or none for a plate.
-internal spec fn number_at(runs: [Run], at: Int) -> Int? {
-  last = runs.last() else return none
-  earlier = runs[..runs.size - 1]
-  before = page_count(earlier)
-  if at < before { return number_at(earlier, at) }
-  if at < before + blanks_before(last, before) { return last_number(earlier) + 1 }
-  if last.kind == :plates { none } else { last_number(runs) - (page_count(runs) - 1 - at) }
-}
-
-// What kind of page is at this position of such a book.
-internal spec fn kind_at(runs: [Run], at: Int) -> PageKind? {
-  last = runs.last() else return none
-  earlier = runs[..runs.size - 1]
-  before = page_count(earlier)
-  opening = before + blanks_before(last, before)
-  if at < before { return kind_at(earlier, at) }
-  if at < opening { return :blank }
-  if last.kind == :plates { return :plate }
-  if last.kind == :blind or (last.kind == :blind_opener and at == opening) {
-    :blind
-  } else {
-    :printed
-  }
-}
-
-spec fn blanks_before(run: Run, pages_before: Int) -> Int {
-  if needs_recto(run) { pages_before % 2 } else { 0 }
-}
-
-internal spec fn needs_recto(run: Run) -> Bool { run.opens_on_recto or run.kind == :plates }
