@@ -10,6 +10,8 @@ import bytes { Bytes }
 import json { Json }
 import ./roman
 
+part references, formats
+
 // The claims are written in terms of these definitions, which are never compiled. Some look like
 // copies of the code that they check, and have to stay separate, or one slip would change both.
 part definitions/citations, definitions/entries, definitions/faults, definitions/layout
@@ -69,34 +71,6 @@ pub data Folio {
   } else {
     kind == :plate and style is none and prefix is none
   }
-
-// A format refuses a type that has its own text, as these do below, unless the type names that
-// format. Users keep what they've saved, so a new field needs a default.
-Run is Json, Bytes
-Folio is Json, Bytes
-
-// Another package can't print a record that holds text, unless it's Shown. So these print a run and
-// an entry by their fields, as Stet would, and leave out a prefix that isn't there.
-Run is Shown {
-  fn text(self) -> Text {
-    prefix = if @prefix.is_empty() { "" } else { ", prefix: {quoted(@prefix)}" }
-    options = "restarts: {@restarts}, opens_on_recto: {@opens_on_recto}, kind: {@kind}"
-    "Run \{ pages: {@pages}, style: {@style}, {options}{prefix} }"
-  }
-}
-
-Folio is Shown {
-  fn text(self) -> Text {
-    number = if @number is some(counted) { "some({counted})" } else { "none" }
-    prefix = if @prefix is some(text) { ", prefix: some({quoted(text.value)})" } else { "" }
-    style = if @style is some(chosen) { "some({chosen})" } else { "none" }
-    "Folio \{ run: {@run}, number: {number}{prefix}, style: {style}, kind: {@kind} }"
-  }
-}
-
-// Returns the text as Stet shows it in a record, quoted and escaped. Stet does that only to a text
-// that's inside another value, so this shows a list of one, and takes off the brackets.
-fn quoted(text: Str) -> Text { "{[text]}".trim_prefix("[").trim_suffix("]") }
 
 // Why a book can't be numbered. Each case holds the index of the first run that's at fault. If
 // that run has several reasons, it gets the one that comes first here.
@@ -323,123 +297,4 @@ pub fn Folio.citation(self) -> Text? {
   }
 
   if @prefix is some(prefix) { prefix.value + written } else { written }
-}
-
-// Where a reference leads. An index is among the book's entries, from 0.
-pub type Destination =
-  | not_a_folio  // The text isn't a folio, either alone or after one of the book's prefixes.
-  | page(Size)  // Exactly one page has that citation.
-  | ambiguous(List<Size>)  // Several pages have it, and these are all of them, in order.
-  | blank  // No page has it, but a blank would if it printed, so it's probably stale.
-  | no_such_page
-
-// Follows a reference, such as "xii" or "A-2", in a book that `assign` has numbered.
-pub fn follow(book: [Folio], reference: Str) -> Destination {
-  claim never panics
-  claim (result is :not_a_folio) == not is_reference(book, reference.bytes)
-  claim if result is :page(found) {
-    found < book.size
-      and every at, folio in book { is_cited_as(folio, reference.bytes) == (at == found) }
-  }
-
-  claim if result is :ambiguous(found) {
-    found.size >= 2
-      and (every i in 1..found.size { found[i - 1] < found[i] })
-      and (every at in found { at < book.size and is_cited_as(book[at], reference.bytes) })
-      and every at, folio in book {
-        if is_cited_as(folio, reference.bytes) { found.has(at) }
-      }
-  }
-
-  claim if result is :blank {
-    (any folio in book { folio.kind == :blank and reads_as(folio, reference.bytes) })
-      and every folio in book { not is_cited_as(folio, reference.bytes) }
-  }
-
-  claim if result is :not_a_folio | :no_such_page {
-    every folio in book { not reads_as(folio, reference.bytes) }
-  }
-
-  plain = read_folio(reference)
-  var after_prefix: Reading? = none, can_be_read = plain is not none
-  var pages = List<Size>(), has_blank = false
-  for at, folio in book {
-    invariant can_be_read == is_reference(book[..at], reference.bytes)
-    invariant if book.get(at - 1) is some(last) and last.prefix is not none {
-      is_reading_of(after_prefix, prefix_of(last), reference.bytes)
-    }
-
-    invariant every page in pages { page < at and is_cited_as(book[page], reference.bytes) }
-    invariant every page in 0..at {
-      if is_cited_as(book[page], reference.bytes) { pages.has(page) }
-    }
-
-    invariant has_blank == any page in 0..at {
-      book[page].kind == :blank and reads_as(book[page], reference.bytes)
-    }
-
-    if folio.prefix is some(prefix) {
-      // The text alone can't say where a prefix ends, since "11" may be page 1 with the prefix "1".
-      // So the reference is read again wherever a new prefix begins.
-      if folio.prefix != book.get(at - 1)?.prefix {
-        after_prefix = read_folio_after(prefix.value, reference)
-        if after_prefix is not none { can_be_read = true }
-      }
-
-      if not folio.agrees_with(after_prefix) { continue }
-    } else if not folio.agrees_with(plain) {
-      continue
-    }
-
-    if folio.kind == :blank { has_blank = true } else { pages.push(at) }
-  }
-
-  if not can_be_read { return :not_a_folio }
-  match pages.size {
-    0 => if has_blank { :blank } else { :no_such_page }
-    1 => :page(pages[0])
-    else => :ambiguous(pages)
-  }
-}
-
-// What a folio's text says. Digits that don't fit in an Int are still a folio, but give no number.
-data Reading { style: Style, number: Int? }
-
-fn Folio.agrees_with(self, reading: Reading?) -> Bool {
-  reading is some(wanted) and @number == wanted.number and @style == wanted.style
-}
-
-// Reads the rest of a reference, or returns none if it isn't this prefix and then a folio.
-fn read_folio_after(prefix: Str, reference: Str) -> Reading? {
-  claim is_reading_of(result, prefix.bytes, reference.bytes)
-
-  read_folio(try reference.strip_prefix(prefix))
-}
-
-// Reads a canonical numeral, or digits that don't begin with 0. Any other text gives none.
-fn read_folio(text: Str) -> Reading? {
-  claim is_reading_of(result, [], text.bytes)
-
-  if is_arabic_number(text) {
-    proof digits_write_back(text.bytes)
-    return Reading { style: :arabic, number: text.to_int() }
-  }
-
-  Reading { style: :roman, number: try roman.parse(text) }
-}
-
-fn is_arabic_number(text: Str) -> Bool {
-  claim result == spells_arabic_number(text.bytes)
-
-  text.get(0) is some('1'..='9') and text.bytes.all(byte => byte.is_digit())
-}
-
-// Digits that don't begin with 0 are the only way to write their number.
-proof fn digits_write_back(text: [u8]) {
-  require spells_arabic_number(text)
-
-  claim parsed_int(text) is some(number) and text == signed_decimal(number)
-
-  // This is std's law that a number has one decimal spelling without leading zeros.
-  one_decimal(text)
 }
