@@ -5,9 +5,15 @@ part of folios
 // Returns an entry for each physical page of the book, in order. The first is a recto, and so is
 // each one at an even index.
 pub fn assign(runs: [Run]) -> List<Folio> fails Refusal {
+  // The claims and their definitions write 1_000_000 and 3999, and not `max_pages` and
+  // `roman.largest`. So a slip in either constant fails a proof, and doesn't just move the limit.
   claim never panics
   claim if succeeds { result.size <= 1_000_000 }
+
+  // A book is refused just if one of its runs is at fault.
   claim succeeds == every index in 0..runs.size { can_number(runs, index) }
+
+  // A refusal names the first such run. Its reason applies to that run, and no earlier reason does.
   claim if fails :no_pages(index) { is_first_at_fault(runs, index) and runs[index].pages < 1 }
   claim if fails :odd_plates(index) {
     is_first_at_fault(runs, index) and runs[index].pages >= 1 and has_odd_plates(runs[index])
@@ -40,17 +46,30 @@ pub fn assign(runs: [Run]) -> List<Folio> fails Refusal {
       and not runs[index].prefix.is_empty()
   }
 
+  // No page is lost, added or moved.
+  claim if succeeds { result.size == page_count(runs) }
+  claim if succeeds { has_every_page(result, runs) and is_in_order(result, runs) }
+
+  // Each page is what its run asked for, and no citation is a false numeral.
   claim if succeeds {
-    result.size == page_count(runs) and has_every_page(result, runs)
+    has_right_styles(result, runs) and has_right_kinds(result, runs)
   }
 
-  claim if succeeds { is_in_order(result, runs) and counts_up(result, runs) }
-  claim if succeeds { has_right_styles(result, runs) }
-  claim if succeeds { has_right_kinds(result, runs) and plates_are_leaves(result) }
   claim if succeeds {
     has_right_prefixes(result, runs) and cites_no_false_numeral(result)
   }
 
+  // Numbers go up by one, except at a restart.
+  claim if succeeds { counts_up(result, runs) }
+
+  // Pages fall on the right sides, with no more blanks than that takes.
+  claim if succeeds {
+    opens_on_rectos(result, runs) and needs_every_blank(result, runs)
+  }
+
+  claim if succeeds { plates_are_leaves(result) }
+
+  // Each number and kind follows from the runs alone, which lets proved.stet compare two books.
   claim if succeeds { last_counted(result) == last_number(runs) }
   claim if succeeds {
     every at, folio in result { folio.number == number_at(runs, at) }
@@ -58,10 +77,6 @@ pub fn assign(runs: [Run]) -> List<Folio> fails Refusal {
 
   claim if succeeds {
     every at, folio in result { folio.kind == kind_at(runs, at) }
-  }
-
-  claim if succeeds {
-    opens_on_rectos(result, runs) and needs_every_blank(result, runs)
   }
 
   var folios = List<Folio>(), counted = 0
