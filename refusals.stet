@@ -36,6 +36,30 @@ Refusal is Shown {
   }
 }
 
+// Fails with the first reason that applies to a run. Its first page would get `first_number`, and
+// the book has room for `room` more pages.
+inline fn check_run(run: Run, index: Size, first_number: PageNumber, room: Size) fails Refusal {
+  // Skipping an empty run would silently lose its restart.
+  if run.pages < 1 { fail :no_pages(index) }
+
+  if run.kind == :plates {
+    if run.pages % 2 == 1 { fail :odd_plates(index) }
+    if run.restarts { fail :restarting_plates(index) }
+  }
+
+  needs_numerals = run.style == :roman and run.kind != :plates
+  if needs_numerals and run.pages > roman.largest - first_number + 1 {
+    fail :too_large_for_roman(index)
+  }
+
+  if run.pages > room { fail :too_long(index) }
+
+  if needs_numerals
+      and prefix_makes_false_numeral(run.prefix, first_number, first_number + run.pages - 1) {
+    fail :false_numeral(index)
+  }
+}
+
 // Returns whether a prefix would run into one of these pages' numerals, and make a false one such
 // as "iiii" or "vx". A citation has to lead back to its page, and a false numeral must never lead
 // to one.
