@@ -108,12 +108,18 @@ pub fn assign(runs: [Run]) -> List<Folio> fails Refusal {
       add_blank(edit folios, counted)
     }
 
+    spec before = folios
     if run.kind == :plates {
       add_plates(edit folios, run, index)
     } else {
       add_counted_pages(edit folios, run, index, first_number)
       counted = first_number + run.pages - 1
     }
+
+    // The run's own pages are just the new entries. This spares `has_every_page` a long search.
+    spec added = folios[before.size..]
+    prove folios == before + added and added.size == run.pages
+    prove every folio in added { folio.run == index and folio.kind != :blank }
   }
 
   folios

@@ -13,7 +13,11 @@ pub type Destination =
 // Follows a reference, such as "xii" or "A-2", in a book that `assign` has numbered.
 pub fn follow(book: [Folio], reference: Str) -> Destination {
   claim never panics
+
+  // A text is turned away just if it can't be read as a folio of this book.
   claim (result is :not_a_folio) == not is_reference(book, reference.bytes)
+
+  // The pages that it gives are all those with this citation, and no others.
   claim if result is :page(found) {
     found < book.size
       and every at, folio in book { is_cited_as(folio, reference.bytes) == (at == found) }
@@ -28,6 +32,7 @@ pub fn follow(book: [Folio], reference: Str) -> Destination {
       }
   }
 
+  // It gives no page only if none has this citation, and then says whether a blank would.
   claim if result is :blank {
     (any folio in book { folio.kind == :blank and reads_as(folio, reference.bytes) })
       and every folio in book { not is_cited_as(folio, reference.bytes) }
@@ -37,15 +42,9 @@ pub fn follow(book: [Folio], reference: Str) -> Destination {
     every folio in book { not reads_as(folio, reference.bytes) }
   }
 
-  plain = read_folio(reference)
-  var after_prefix: Reading? = none, can_be_read = plain is not none
-  var pages = List<Size>(), has_blank = false
+  var reader = Reader.new(reference), pages = List<Size>(), has_blank = false
   for at, folio in book {
-    invariant can_be_read == is_reference(book[..at], reference.bytes)
-    invariant if book.get(at - 1) is some(last) and last.prefix is not none {
-      is_reading_of(after_prefix, prefix_of(last), reference.bytes)
-    }
-
+    invariant reader.has_seen(book[..at], reference.bytes)
     invariant every page in pages { page < at and is_cited_as(book[page], reference.bytes) }
     invariant every page in 0..at {
       if is_cited_as(book[page], reference.bytes) { pages.has(page) }
@@ -55,28 +54,62 @@ pub fn follow(book: [Folio], reference: Str) -> Destination {
       book[page].kind == :blank and reads_as(book[page], reference.bytes)
     }
 
-    if folio.prefix is some(prefix) {
-      // The text alone can't say where a prefix ends, since "11" may be page 1 with the prefix "1".
-      // So the reference is read again wherever a new prefix begins.
-      if folio.prefix != book.get(at - 1)?.prefix {
-        after_prefix = read_folio_after(prefix.value, reference)
-        if after_prefix is not none { can_be_read = true }
-      }
-
-      if not folio.agrees_with(after_prefix) { continue }
-    } else if not folio.agrees_with(plain) {
-      continue
+    if reader.matches(book, at) {
+      if folio.kind == :blank { has_blank = true } else { pages.push(at) }
     }
-
-    if folio.kind == :blank { has_blank = true } else { pages.push(at) }
   }
 
-  if not can_be_read { return :not_a_folio }
+  if not reader.can_be_read { return :not_a_folio }
   match pages.size {
     0 => if has_blank { :blank } else { :no_such_page }
     1 => :page(pages[0])
     else => :ambiguous(pages)
   }
+}
+
+// Compares a reference with each of a book's entries in turn. The text alone can't say where a
+// prefix ends, since "11" may be page 1 with the prefix "1". So the reference is read again
+// wherever a new prefix begins.
+type Reader {
+  reference: Str,
+  // What it says with no prefix taken off, and after the latest prefix that an entry had.
+  alone: Reading?,
+  after_prefix: Reading?,
+  // Whether it's a folio, either alone or after one of the prefixes so far.
+  can_be_read: Bool,
+}
+
+fn Reader.new(reference: Str) -> Reader {
+  alone = read_folio(reference)
+  Reader { reference, alone, after_prefix: none, can_be_read: alone is not none }
+}
+
+// Returns whether the entry at this index reads as the reference. Entries have to come in order.
+inline fn Reader.matches(edit self, book: [Folio], at: Size) -> Bool {
+  require at < book.size
+
+  folio = book[at]
+
+  // This case is split off for speed. Most pages have no prefix, and are passed over here without
+  // comparing prefixes or choosing between the two readings.
+  prefix = folio.prefix else return folio.agrees_with(@alone)
+
+  if folio.prefix != book.get(at - 1)?.prefix {
+    @after_prefix = read_folio_after(prefix.value, @reference)
+    if @after_prefix is not none { @can_be_read = true }
+  }
+
+  folio.agrees_with(@after_prefix)
+}
+
+// The reader has been through just these entries, and what it holds is true of this text.
+spec fn Reader.has_seen(self, seen: [Folio], text: [u8]) -> Bool {
+  @reference.bytes == text
+    and is_reading_of(@alone, [], text)
+    and @can_be_read == is_reference(seen, text)
+    and if seen.last() is some(last) and last.prefix is not none {
+      is_reading_of(@after_prefix, prefix_of(last), text)
+    }
 }
 
 // What a folio's text says. Digits that don't fit in an Int are still a folio, but give no number.
