@@ -174,48 +174,53 @@ pub proof fn plate_has_no_number(folio: Folio) {
   claim folio.citation() is none and folio.printed().is_empty()
 }
 
-// The runs are the same, apart from which of their pages are blind.
-spec fn differ_only_in_blindness(runs: [Run], others: [Run]) -> Bool {
+// The runs are the same, apart from their prefixes and which of their pages are blind.
+spec fn differ_only_in_printing(runs: [Run], others: [Run]) -> Bool {
   runs.size == others.size and every index, run in runs {
-    others[index] == Run { ..run, kind: others[index].kind }
+    others[index] == Run { ..run, kind: others[index].kind, prefix: others[index].prefix }
       and (others[index].kind == :plates) == (run.kind == :plates)
   }
 }
 
+spec fn have_same_kinds(runs: [Run], others: [Run]) -> Bool {
+  runs.size == others.size and every index, run in runs { others[index].kind == run.kind }
+}
+
 // Making pages blind leaves every number where it was, and so on the same side.
 pub proof fn blind_pages_change_no_number(runs: [Run], blinded: [Run]) {
-  require differ_only_in_blindness(runs, blinded)
+  require differ_only_in_printing(runs, blinded)
 
   claim if folios.assign(runs) returns book and folios.assign(blinded) returns other {
     other.size == book.size and every at, folio in book { other[at].number == folio.number }
   }
 
-  blindness_is_not_counted(runs, blinded)
+  printing_is_not_counted(runs, blinded)
 }
 
-// This and the three lemmas like it below compare the books one run at a time.
-proof fn blindness_is_not_counted(runs: [Run], blinded: [Run]) {
-  require differ_only_in_blindness(runs, blinded)
+// This and the two lemmas like it below compare the books one run at a time.
+proof fn printing_is_not_counted(runs: [Run], others: [Run]) {
+  require differ_only_in_printing(runs, others)
 
-  claim folios.page_count(runs) == folios.page_count(blinded)
-  claim folios.last_number(runs) == folios.last_number(blinded)
+  claim folios.page_count(runs) == folios.page_count(others)
+  claim folios.last_number(runs) == folios.last_number(others)
   claim every at in 0..folios.page_count(runs) {
-    folios.number_at(runs, at) == folios.number_at(blinded, at)
+    folios.number_at(runs, at) == folios.number_at(others, at)
+  }
+
+  claim if have_same_kinds(runs, others) {
+    every at in 0..folios.page_count(runs) {
+      folios.kind_at(runs, at) == folios.kind_at(others, at)
+    }
   }
 
   if runs.size > 0 {
-    blindness_is_not_counted(runs[..runs.size - 1], blinded[..runs.size - 1])
+    printing_is_not_counted(runs[..runs.size - 1], others[..runs.size - 1])
   }
-}
-
-spec fn differ_only_in_prefixes(runs: [Run], others: [Run]) -> Bool {
-  runs.size == others.size
-    and every index, run in runs { others[index] == Run { ..run, prefix: others[index].prefix } }
 }
 
 // Giving runs prefixes leaves every number and kind where it was, and so on the same side.
 pub proof fn prefixes_change_no_page(runs: [Run], prefixed: [Run]) {
-  require differ_only_in_prefixes(runs, prefixed)
+  require differ_only_in_printing(runs, prefixed) and have_same_kinds(runs, prefixed)
 
   claim if folios.assign(runs) returns book and folios.assign(prefixed) returns other {
     other.size == book.size and every at, folio in book {
@@ -223,22 +228,7 @@ pub proof fn prefixes_change_no_page(runs: [Run], prefixed: [Run]) {
     }
   }
 
-  prefixes_are_not_counted(runs, prefixed)
-}
-
-proof fn prefixes_are_not_counted(runs: [Run], prefixed: [Run]) {
-  require differ_only_in_prefixes(runs, prefixed)
-
-  claim folios.page_count(runs) == folios.page_count(prefixed)
-  claim folios.last_number(runs) == folios.last_number(prefixed)
-  claim every at in 0..folios.page_count(runs) {
-    folios.number_at(runs, at) == folios.number_at(prefixed, at)
-      and folios.kind_at(runs, at) == folios.kind_at(prefixed, at)
-  }
-
-  if runs.size > 0 {
-    prefixes_are_not_counted(runs[..runs.size - 1], prefixed[..runs.size - 1])
-  }
+  printing_is_not_counted(runs, prefixed)
 }
 
 // A prefix such as "A-" or "S" is never at fault, and nor is any prefix of an arabic run.
