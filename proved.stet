@@ -1,4 +1,8 @@
-// The harms that a reader must never meet, stated through the calls that the package offers. This
+// The harms that a reader must never meet, in the order of README.md's "What's proved". The rest of
+// that list is claimed on the package's own functions, and the numerals are in roman.stet.
+//
+// Each `pub` proof is about what the package's calls return, and the others are its lemmas. Some
+// statements also use terms from definitions/, such as `needs_recto`, so read those with them. This
 // file is only here for its proofs, and the package's users can't import it.
 
 must be proved
@@ -8,14 +12,14 @@ import json
 import ./folios { Folio, Run }
 import ./roman
 
-// A reader who takes off any prefix, and parses the rest of a printed folio, gets the number of
-// that page.
-pub proof fn printed_folio_reads_back(folio: Folio) {
-  require folio.kind == :printed
+// ## Pages
 
-  claim folio.printed().strip_prefix(if folio.prefix is some(prefix) { prefix.value } else { "" })
-      is some(rest)
-    and folio.number == if folio.style == :roman { roman.parse(rest) } else { rest.to_int() }
+// A plate can't be taken for a numbered page, whichever way it's asked.
+pub proof fn plate_has_no_number(folio: Folio) {
+  require folio.kind == :plate
+
+  claim folio.number is none and folio.style is none and folio.prefix is none
+  claim folio.citation() is none and folio.printed().is_empty()
 }
 
 // Unless a later run restarts, no number comes twice, so a cross-reference can't mean two pages.
@@ -53,40 +57,6 @@ pub proof fn no_paper_is_wasted(runs: [Run]) {
   }
 }
 
-// A refusal never sends a designer to the wrong run. The book is fine up to the run that it names.
-pub proof fn runs_before_a_refusal_are_accepted(runs: [Run]) {
-  claim if folios.assign(runs) fails :no_pages(index)
-      | :odd_plates(index)
-      | :restarting_plates(index)
-      | :too_large_for_roman(index)
-      | :too_long(index)
-      | :false_numeral(index) {
-    index < runs.size and folios.assign(runs[..index]) succeeds
-  }
-}
-
-// No roman run is refused needlessly. In arabic, its last page would be numbered above 3999,
-// unless it would lie past the end of the longest book.
-pub proof fn refused_roman_run_is_too_large(runs: [Run], in_arabic: [Run]) {
-  claim if folios.assign(runs) fails :too_large_for_roman(index)
-      and in_arabic == runs[..index] + [Run { ..runs[index], style: :arabic }] {
-    (folios.assign(in_arabic) returns book and book.last()?.number is some(last) and last > 3999)
-      or (folios.assign(in_arabic) fails :too_long(at_fault) and at_fault == index)
-  }
-}
-
-// No book is refused needlessly for its length. The run that's named has more pages than there's
-// room for after the runs before it, or it just fills that room and needs a blank as well.
-pub proof fn refused_long_run_does_not_fit(runs: [Run]) {
-  claim if folios.assign(runs) fails :too_long(index) {
-    folios.assign(runs[..index]) returns book
-      and (book.size + runs[index].pages > 1_000_000
-        or (book.size + runs[index].pages == 1_000_000
-          and (runs[index].opens_on_recto or runs[index].kind == :plates)
-          and book.size % 2 == 1))
-  }
-}
-
 // If every restart opens on a recto, a reader finds odd numbers on rectos and even ones on versos.
 pub proof fn odd_numbers_are_on_rectos(runs: [Run], at: Int) {
   require every run in runs {
@@ -116,6 +86,18 @@ proof fn leaves_end_on_even_numbers(runs: [Run], end: Int) {
 
   if end > 0 { leaves_end_on_even_numbers(runs, end - 2) }
 }
+
+// A reader who takes off any prefix, and parses the rest of a printed folio, gets the number of
+// that page.
+pub proof fn printed_folio_reads_back(folio: Folio) {
+  require folio.kind == :printed
+
+  claim folio.printed().strip_prefix(if folio.prefix is some(prefix) { prefix.value } else { "" })
+      is some(rest)
+    and folio.number == if folio.style == :roman { roman.parse(rest) } else { rest.to_int() }
+}
+
+// ## Citations and references
 
 // An index entry is never lost. A page's citation leads back to it, or lists it among others.
 pub proof fn citation_leads_back(book: [Folio], at: Size, citation: Str) {
@@ -166,12 +148,42 @@ pub proof fn false_numeral_leads_nowhere(runs: [Run], reference: Str) {
   }
 }
 
-// A plate can't be taken for a numbered page, whichever way it's asked.
-pub proof fn plate_has_no_number(folio: Folio) {
-  require folio.kind == :plate
+// A designer who gives no prefix never meets one, in a refusal, on a page or in a reference.
+pub proof fn book_without_prefixes_has_none(runs: [Run], reference: Str) {
+  require every run in runs { run.prefix.is_empty() }
 
-  claim folio.number is none and folio.style is none and folio.prefix is none
-  claim folio.citation() is none and folio.printed().is_empty()
+  claim not (folios.assign(runs) fails :false_numeral(_))
+  claim if folios.assign(runs) returns book {
+    (every folio in book { folio.prefix is none })
+      and (folios.follow(book, reference) is :not_a_folio)
+        == not folios.spells_folio(reference.bytes)
+  }
+}
+
+// ## Changing a book
+
+// Giving runs prefixes leaves every number and kind where it was, and so on the same side.
+pub proof fn prefixes_change_no_page(runs: [Run], prefixed: [Run]) {
+  require differ_only_in_printing(runs, prefixed) and have_same_kinds(runs, prefixed)
+
+  claim if folios.assign(runs) returns book and folios.assign(prefixed) returns other {
+    other.size == book.size and every at, folio in book {
+      other[at].number == folio.number and other[at].kind == folio.kind
+    }
+  }
+
+  printing_is_not_counted(runs, prefixed)
+}
+
+// Making pages blind leaves every number where it was, and so on the same side.
+pub proof fn blind_pages_change_no_number(runs: [Run], blinded: [Run]) {
+  require differ_only_in_printing(runs, blinded)
+
+  claim if folios.assign(runs) returns book and folios.assign(blinded) returns other {
+    other.size == book.size and every at, folio in book { other[at].number == folio.number }
+  }
+
+  printing_is_not_counted(runs, blinded)
 }
 
 // The runs are the same, apart from their prefixes and which of their pages are blind.
@@ -184,17 +196,6 @@ spec fn differ_only_in_printing(runs: [Run], others: [Run]) -> Bool {
 
 spec fn have_same_kinds(runs: [Run], others: [Run]) -> Bool {
   runs.size == others.size and every index, run in runs { others[index].kind == run.kind }
-}
-
-// Making pages blind leaves every number where it was, and so on the same side.
-pub proof fn blind_pages_change_no_number(runs: [Run], blinded: [Run]) {
-  require differ_only_in_printing(runs, blinded)
-
-  claim if folios.assign(runs) returns book and folios.assign(blinded) returns other {
-    other.size == book.size and every at, folio in book { other[at].number == folio.number }
-  }
-
-  printing_is_not_counted(runs, blinded)
 }
 
 // This and the two lemmas like it below compare the books one run at a time.
@@ -215,40 +216,6 @@ proof fn printing_is_not_counted(runs: [Run], others: [Run]) {
 
   if runs.size > 0 {
     printing_is_not_counted(runs[..runs.size - 1], others[..runs.size - 1])
-  }
-}
-
-// Giving runs prefixes leaves every number and kind where it was, and so on the same side.
-pub proof fn prefixes_change_no_page(runs: [Run], prefixed: [Run]) {
-  require differ_only_in_printing(runs, prefixed) and have_same_kinds(runs, prefixed)
-
-  claim if folios.assign(runs) returns book and folios.assign(prefixed) returns other {
-    other.size == book.size and every at, folio in book {
-      other[at].number == folio.number and other[at].kind == folio.kind
-    }
-  }
-
-  printing_is_not_counted(runs, prefixed)
-}
-
-// A prefix such as "A-" or "S" is never at fault, and nor is any prefix of an arabic run.
-pub proof fn only_roman_letters_are_refused(runs: [Run]) {
-  claim if folios.assign(runs) fails :false_numeral(index) {
-    runs[index].style == :roman
-      and not runs[index].prefix.is_empty()
-      and folios.has_only_roman_letters(runs[index].prefix.bytes)
-  }
-}
-
-// A designer who gives no prefix never meets one, in a refusal, on a page or in a reference.
-pub proof fn book_without_prefixes_has_none(runs: [Run], reference: Str) {
-  require every run in runs { run.prefix.is_empty() }
-
-  claim not (folios.assign(runs) fails :false_numeral(_))
-  claim if folios.assign(runs) returns book {
-    (every folio in book { folio.prefix is none })
-      and (folios.follow(book, reference) is :not_a_folio)
-        == not folios.spells_folio(reference.bytes)
   }
 }
 
@@ -348,6 +315,8 @@ proof fn split_is_not_counted(front: [Run], run: Run, head: Run, tail: Run, back
   }
 }
 
+// ## Saving
+
 // A designer's saved work is never lost or changed. Any runs, and any entries, load back equal in
 // either format.
 pub proof fn saved_runs_load_back(runs: List<Run>) {
@@ -358,4 +327,49 @@ pub proof fn saved_runs_load_back(runs: List<Run>) {
 pub proof fn saved_book_loads_back(book: List<Folio>) {
   claim json.try_decode<List<Folio>>(json.encode(book)) == book
   claim bytes.try_decode<List<Folio>>(bytes.encode(book)) == book
+}
+
+// ## Refusals
+
+// A refusal never sends a designer to the wrong run. The book is fine up to the run that it names.
+pub proof fn runs_before_a_refusal_are_accepted(runs: [Run]) {
+  claim if folios.assign(runs) fails :no_pages(index)
+      | :odd_plates(index)
+      | :restarting_plates(index)
+      | :too_large_for_roman(index)
+      | :too_long(index)
+      | :false_numeral(index) {
+    index < runs.size and folios.assign(runs[..index]) succeeds
+  }
+}
+
+// No book is refused needlessly for its length. The run that's named has more pages than there's
+// room for after the runs before it, or it just fills that room and needs a blank as well.
+pub proof fn refused_long_run_does_not_fit(runs: [Run]) {
+  claim if folios.assign(runs) fails :too_long(index) {
+    folios.assign(runs[..index]) returns book
+      and (book.size + runs[index].pages > 1_000_000
+        or (book.size + runs[index].pages == 1_000_000
+          and (runs[index].opens_on_recto or runs[index].kind == :plates)
+          and book.size % 2 == 1))
+  }
+}
+
+// No roman run is refused needlessly. In arabic, its last page would be numbered above 3999,
+// unless it would lie past the end of the longest book.
+pub proof fn refused_roman_run_is_too_large(runs: [Run], in_arabic: [Run]) {
+  claim if folios.assign(runs) fails :too_large_for_roman(index)
+      and in_arabic == runs[..index] + [Run { ..runs[index], style: :arabic }] {
+    (folios.assign(in_arabic) returns book and book.last()?.number is some(last) and last > 3999)
+      or (folios.assign(in_arabic) fails :too_long(at_fault) and at_fault == index)
+  }
+}
+
+// A prefix such as "A-" or "S" is never at fault, and nor is any prefix of an arabic run.
+pub proof fn only_roman_letters_are_refused(runs: [Run]) {
+  claim if folios.assign(runs) fails :false_numeral(index) {
+    runs[index].style == :roman
+      and not runs[index].prefix.is_empty()
+      and folios.has_only_roman_letters(runs[index].prefix.bytes)
+  }
 }
