@@ -87,26 +87,7 @@ Runs and entries can be saved as JSON or in the standard binary format, by thems
 
 Each entry is saved and loaded with its own copy of its prefix. So if a book's prefixes are very long, save just its runs, and number them again.
 
-No other format takes a run or an entry. CSV, XML and the columns of an SQL row did before there were prefixes, but now don't compile. For those, or any other format, copy the fields to a record of your own. An SQL row can also hold them as JSON, in a field such as `json.AsText<List<Run>>`.
-
-## If you used the version without prefixes
-Your runs need no change, and the runs and entries that you saved as JSON or in the binary format still load. The compiler points out each of these:
-- A `match` on a `Refusal` needs an arm for `:false_numeral`.
-- A pattern that lists every field of a `Run` or a `Folio` now lacks `prefix`. End it with `..`, as in `Run { pages, style, restarts, opens_on_recto, kind, .. }` or `Folio { run, number, style, kind, .. }`.
-- Neither a `Run` nor a `Folio` is `Plain` any more, and nor is a record of yours that holds one. In a function of your own, write `T: Copy + Owned` in place of `T: Plain`. In place of a call that needs plain items, such as `copy_from`, assign the items in a loop, as in `for i, edit run in runs { run = others[i] }`.
-- Formats other than those two no longer take a run or an entry. "Saving and loading" says what to write instead.
-
-One change comes with no warning. A log, such as `Log.line("{run}")`, now puts quotes around each run and each entry, even in a list, so check anything that reads your logs. `Console.print` and ordinary texts add none.
-
-## If you used the version without plates
-Your runs need no change, and get the same folios and refusals. The compiler points out each of these:
-- `folio.is_blank` is gone. Write `folio.kind == :blank`, or `kind: :blank` in a `Folio` that you build. If you used `not folio.is_blank` to mean that a page prints, write `folio.kind == :printed`.
-- `folio.number` and `folio.style` are optional, since a plate has neither. Comparing them with `==` works as before. For anything else, unwrap them, as in `if folio.number is some(number)`.
-- A `match` on a `Refusal` needs arms for `:odd_plates` and `:restarting_plates`.
-
-Once a book has blind pages or plates, an empty `printed()` no longer means a blank, so look at the `kind`.
-
-Runs that you saved with that version still load, but its entries don't carry over, so number the runs again. In the binary format, they fail to load. In JSON, `json.decode` skips `is_blank`, so a blank would silently load as a printed page. `json.decode_strict` refuses them.
+No other format takes a run or an entry. For CSV, XML, the columns of an SQL row or any other format, copy the fields to a record of your own. An SQL row can also hold them as JSON, in a field such as `json.AsText<List<Run>>`.
 
 ## What's proved
 These hold for every input, provided that the program has the memory for the longest book. `assign`, `printed`, `citation`, `follow`, `format` and `parse` never panic or loop forever.
@@ -155,10 +136,13 @@ Refusals:
 - The example above. test/readme.sh adds the package to a new program, runs the example there, and compares what it prints with its comments.
 - That refusing a huge count takes no more memory than numbering the longest book. Chosen and generated counts are run under a limit on memory. So is a long prefix, which takes no more memory for having many pages. Time is only measured by hand: a million pages take about 32 MB and 7 ms, and a refusal no more. Following a reference in that book takes 2 to 4 ms, and about 10 if its pages have prefixes. A million prefixes, or a million roman pages whose prefix is all roman letters, take up to 0.1 s to number.
 - That a built program numbers the longest books, follows references in them, saves and loads one, and refuses the largest count. test/longest.stet runs them.
-- The advice on patterns, plain values and logs, for a user of the version without prefixes.
+- UPGRADING.md's advice on patterns, plain values and logs.
 - That "XII" is accepted once it's lowered.
 - What the demo prints, and where its cross-references lead.
 - That the proofs' definition of a canonical numeral is the usual one. All 3999 are compared with the schoolbook method.
 
 ## What's checked at run time
 A `Folio` that you build or change by hand panics if its number is below 1, or if it's a printed or blind page that would need a numeral above 3999. It also panics if it's a plate with a number, a style or a prefix, or any other page without both a number and a style. Tests try both sides of each limit.
+
+## Upgrading
+If you used an earlier version, read [UPGRADING.md](UPGRADING.md). It says what to change in your program, and warns that entries saved with an `is_blank` field don't carry over.

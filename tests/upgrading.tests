@@ -1,4 +1,4 @@
-// Follows README.md's advice to a user of the version without prefixes.
+// Follows UPGRADING.md's advice to a user of the version without prefixes.
 import folios { Folio, Run }
 
 const preface = Run { pages: 2, style: :roman }
