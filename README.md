@@ -1,11 +1,69 @@
 # folios
-A Stet package that works out the folio, or printed page number, of each physical page of a book. It handles roman front matter, arabic restarts, blind pages, plates, appendices numbered A-1, and the blank versos that let chapters open on a recto. It also follows references to their pages, and converts roman numerals in both directions.
+This Stet package works out the folio, or printed page number, of each physical page of a book. It's for layout programs, which have to number the opening pages in roman, start again at 1 for the body, and leave a page blank so that a chapter can open on the right. It also follows a reference such as "see page xii" to its page, and converts roman numerals in both directions.
 
-Add it to your program with `stet add DIR book/folios`, where DIR is this folder.
+## Numbering a book
+Add the package to your program with `stet add DIR book/folios`, where DIR is this folder. Then describe your book as a list of runs, which are stretches of pages that are numbered alike, and pass it to `folios.assign`. You get back an entry for each physical page. To try this example, save it as src/main.stet in your program, and run `stet run src/main.stet`.
 
 ```stet
 import book/folios { Run }
-import book/folios/roman
+
+fn main() {
+  preface = Run { pages: 3, style: :roman }
+
+  // The chapter starts again at 1, and has to open on a recto, which is a right-hand page.
+  chapter = Run { pages: 2, style: :arabic, restarts: true, opens_on_recto: true }
+
+  for at, folio in folios.assign([preface, chapter]) {
+    look = if folio.kind == :blank { "is blank" } else { "prints {folio.printed()}" }
+    Console.print("Physical page {at + 1} {look}.")
+  }
+}
+```
+```text
+Physical page 1 prints i.
+Physical page 2 prints ii.
+Physical page 3 prints iii.
+Physical page 4 is blank.
+Physical page 5 prints 1.
+Physical page 6 prints 2.
+```
+
+## Terms
+- A **recto** is a right-hand page, and a **verso** is the left-hand page on its back. Together they make a **leaf**. A book begins with a recto.
+- A **blank** is an empty verso that the package adds so that the next run can open on a recto. It's counted, but prints nothing.
+- A **blind page** has a number, but doesn't print it. Title pages are usually blind.
+- A **plate** is a page of pictures on a leaf that's bound in among the others. It isn't counted, and has no number.
+- A **prefix** is text that goes before a page's number, as "A-" does in "A-2".
+- A page's **citation** is what the contents or an index call it, such as "xii" or "A-2". A blind page has one too.
+- A **canonical numeral** is the usual lowercase roman spelling of a number, such as "iv". A **false numeral** is any other word of those letters, such as "iiii" or "vx".
+
+## Handling a refusal
+If a book can't be numbered, `assign` fails with a `Refusal`, and gives no entries. You can show it to the designer as it is, or `match` on the cases that are listed under "Refusals".
+
+```stet
+import book/folios { Run }
+
+fn main() {
+  chapter = Run { pages: 8, style: :arabic }
+  plates = Run { pages: 3, style: :arabic, kind: :plates }
+
+  book = folios.assign([chapter, plates]) catch refusal {
+    Console.print("The book can't be numbered, because {refusal}.")
+    return
+  }
+
+  Console.print("The book has {book.size} pages.")
+}
+```
+```text
+The book can't be numbered, because the run at index 1 needs an even number of pages for its plates.
+```
+
+## Following a reference
+This book has blind pages, plates and an appendix. `folios.follow` finds the entry that a reference means, or says why it can't.
+
+```stet
+import book/folios { Run }
 
 fn main() {
   book = folios.assign([
@@ -19,27 +77,52 @@ fn main() {
     Run { pages: 2, style: :arabic, prefix: "A-", restarts: true, opens_on_recto: true },
   ])
 
-  Console.print(book.map(folio => folio.printed()).join("|"))  // |||||vi|vii|||2|3||||||5|6|A-1|A-2
-  Console.print(book[10..13].map(folio => folio.kind.name).join(" "))  // printed blank plate
-  Console.print(book[4].citation() else "no citation")  // v
+  for reference in ["v", "5", "A-2", "4", "xii", "iiii"] {
+    answer = match folios.follow(book, reference) {
+      :page(index) => "is entry {index}, which is a {book[index].kind} page"
+      :ambiguous(indexes) => "could be any of the entries {indexes}"
+      :blank => "is blank, so the reference is probably stale"
+      :no_such_page => "isn't in this book"
+      :not_a_folio => "isn't a folio"
+    }
 
-  answer = match folios.follow(book, "5") {
-    :not_a_folio => "not a folio"
-    :page(index) => "entry {index}"
-    :ambiguous(indexes) => "one of the entries {indexes}"
-    :blank => "a blank, so probably stale"
-    :no_such_page => "no such page"
+    Console.print("Page {reference} {answer}.")
   }
 
-  Console.print(answer)  // entry 16
-  if folios.follow(book, "A-2") is :page(index) { Console.print("entry {index}") }  // entry 19
-  Console.print(roman.format(1994) else "no numeral")  // mcmxciv
-  if roman.parse("xii") is some(number) { Console.print("page {number}") }  // page 12
+  Console.print("The preface opens on page {book[4].citation() else "none"}.")
 }
 ```
+```text
+Page v is entry 4, which is a blind page.
+Page 5 is entry 16, which is a printed page.
+Page A-2 is entry 19, which is a printed page.
+Page 4 is blank, so the reference is probably stale.
+Page xii isn't in this book.
+Page iiii isn't a folio.
+The preface opens on page v.
+```
 
-demo/main.stet is a longer example, which follows cross-references to their pages.
+demo/main.stet is a longer example, which names the section that each reference leads to.
 
+## Converting numerals
+You can also use the roman numerals without a book.
+
+```stet
+import book/folios/roman
+
+fn main() {
+  if roman.format(1994) is some(numeral) { Console.print("1994 is written {numeral}.") }
+  if roman.parse("xii") is some(number) { Console.print("xii is {number}.") }
+  if roman.parse("iiii") is none { Console.print("iiii isn't canonical.") }
+}
+```
+```text
+1994 is written mcmxciv.
+xii is 12.
+iiii isn't canonical.
+```
+
+## Calls
 | Call | What it does |
 |-|-|
 | `folios.assign(runs)` | Returns a `Folio` for each physical page, starting with a recto. It may fail with a refusal, as listed below. |
@@ -59,7 +142,8 @@ Give each chapter or other section a `Run` of its own. It has a count of `pages`
   - A `:blind_opener` has a blind first page, and the rest print.
   - `:plates` have no number and print nothing, and the count carries on across them. They're whole leaves, so they always open on a recto, after a counted blank if they need one. Their style and prefix have no effect. To put them inside a chapter, split its run after a verso, and let the second part ask for the same prefix, but no restart or blind opener.
 
-A `Folio` has the index of its `run`, its `number`, its `prefix`, its `style` and its `kind`, which is `:printed`, `:blind`, `:blank` or `:plate`. A plate's number, prefix and style are none, and a blank has the prefix and style of its run. The prefix is a `Frozen<Text>?`, which a run's pages share, and is none if the run has none. A constant can't hold a `Frozen`, so number a book with prefixes at run time.
+## Entries
+Each entry is a `Folio`. It has the index of its `run`, its `number`, its `prefix`, its `style` and its `kind`, which is `:printed`, `:blind`, `:blank` or `:plate`. A plate's number, prefix and style are none, and a blank has the prefix and style of its run. The prefix is a `Frozen<Text>?`, which a run's pages share, and is none if the run has none. A constant can't hold a `Frozen`, so number a book with prefixes at run time.
 
 A run or an entry that's put in a text shows its fields. Its prefix is escaped as a text in a record of your own is, as in `prefix: "a\"b"`, and is left out if it has none.
 
@@ -133,7 +217,7 @@ Refusals:
 - That an entry loads just if it could be built by hand. Tests try both sides of each limit, in both formats.
 - That a `Run`'s options are off, it has no prefix, and its kind is ordinary, unless you ask otherwise.
 - The rest of a refusal's words, which give its reason, and how a `Run` or a `Folio` looks when it's interpolated. Generated ones are compared with records that Stet shows by itself.
-- The example above. test/readme.sh adds the package to a new program, runs the example there, and compares what it prints with its comments.
+- The examples above. test/readme.sh adds the package to a new program, runs each example there, and compares what it prints with the output that's shown.
 - That refusing a huge count takes no more memory than numbering the longest book. Chosen and generated counts are run under a limit on memory. So is a long prefix, which takes no more memory for having many pages. Time is only measured by hand: a million pages take about 32 MB and 7 ms, and a refusal no more. Following a reference in that book takes 2 to 4 ms, and about 10 if its pages have prefixes. A million prefixes, or a million roman pages whose prefix is all roman letters, take up to 0.1 s to number.
 - That a built program numbers the longest books, follows references in them, saves and loads one, and refuses the largest count. test/longest.stet runs them.
 - UPGRADING.md's advice on patterns, plain values and logs.
