@@ -176,11 +176,11 @@ No other format takes a run or an entry. For CSV, XML, the columns of an SQL row
 ## What's proved
 These hold for every input, provided that the program has the memory for the longest book. `assign`, `printed`, `citation`, `follow`, `format` and `parse` never panic or loop forever.
 
-Numerals:
+### Numerals
 - Every number from 1 to 3999 has a numeral, which reads back as that number. No other number has one.
 - The parser accepts exactly the numerals that `format` writes, which are the canonical ones.
 
-Pages:
+### Pages
 - Every physical page gets exactly one entry. Each run gets as many pages as it asked for, apart from blanks, in the order given. All but plates have their run's style and prefix.
 - The pages of a blind run, and the first page of a blind opener, are blind. No others are.
 - The pages of a run of plates are plates, and no others are. They're whole leaves, and have no number, style, prefix or citation.
@@ -189,21 +189,22 @@ Pages:
 - If every run that restarts also asks for a recto, odd numbers are on rectos and even ones on versos.
 - Blanks, blind pages and plates print nothing. Any other page prints its prefix and then its number in its style, and the text after the prefix reads back as the number.
 
-Citations and references:
+### Citations and references
 - A printed or blind page's citation is its prefix and then its number in its style. A blank has none.
 - `follow` gives the first of its five answers that applies, for any text. So a page's citation leads back to it, or is ambiguous with that page listed, and no reference leads to a blank, a plate or a page with another citation.
 - In a book that `assign` has numbered, a false numeral such as "iiii" or "vx" never leads to a page, whatever the prefixes.
 - If no run has a prefix, no entry has one, and `follow` calls any text but a plain folio `:not_a_folio`.
 
-Changing a book, provided that it's still accepted afterward:
+### Changing a book
+These hold provided that the book is still accepted afterward.
 - Giving runs prefixes changes no page's number, side or kind.
 - Making pages blind changes no page's number or side.
 - Putting plates between two runs, after a verso, changes no page's number or side. Nor does splitting a run to make room for them.
 
-Saving:
+### Saving
 - Any list of runs, or of entries, that's saved as JSON or in the binary format loads back equal, prefixes included.
 
-Refusals:
+### Refusing a book
 - A book is refused if one of the six reasons under "Refusals" applies to one of its runs, and never otherwise. So an accepted book has at most 1,000,000 physical pages, and a book within that limit is never refused for its length.
 - A refusal names the first run at fault, and gives that run's first reason. The runs before it make a book that's accepted.
 - A run is refused as `:too_large_for_roman` only if the same run in arabic would end on a number above 3999, or would make the book too long.
@@ -211,22 +212,25 @@ Refusals:
 - A refusal's words begin with "the run at index" and that run's index.
 
 ## What's only tested
-- That the proofs' definitions of a book mean what a typesetter would. Generated books, and their refusals, are compared with a plain model that turns the pages one by one. Their references are compared with a model that looks pages up by their text.
-- That a book without prefixes gets the same folios, refusals and answers as before there were any. The tests from before then still pass.
-- That runs and entries load back equal from a record of your own, that the field is named "prefix", and that those saved before there were prefixes load the same, with none.
-- That an entry loads just if it could be built by hand. Tests try both sides of each limit, in both formats.
-- That a `Run`'s options are off, it has no prefix, and its kind is ordinary, unless you ask otherwise.
-- The rest of a refusal's words, which give its reason, and how a `Run` or a `Folio` looks when it's interpolated. Generated ones are compared with records that Stet shows by itself.
-- The examples above. test/readme.sh adds the package to a new program, runs each example there, and compares what it prints with the output that's shown.
-- That refusing a huge count takes no more memory than numbering the longest book. Chosen and generated counts are run under a limit on memory. So is a long prefix, which takes no more memory for having many pages. Time is only measured by hand: a million pages take about 32 MB and 7 ms, and a refusal no more. Following a reference in that book takes 2 to 4 ms, and about 10 if its pages have prefixes. A million prefixes, or a million roman pages whose prefix is all roman letters, take up to 0.1 s to number.
-- That a built program numbers the longest books, follows references in them, saves and loads one, and refuses the largest count. test/longest.stet runs them.
-- UPGRADING.md's advice on patterns, plain values and logs.
-- That "XII" is accepted once it's lowered.
-- What the demo prints, and where its cross-references lead.
-- That the proofs' definition of a canonical numeral is the usual one. All 3999 are compared with the schoolbook method.
+Tests check each of these on chosen or generated inputs, and no proof covers them.
+- The proofs' definitions of a book mean what a typesetter would. Generated books and their refusals are compared with a plain model that turns the pages one by one, and their references with one that looks pages up by their text.
+- The proofs' definition of a canonical numeral is the usual one. All 3999 are compared with the schoolbook method.
+- "XII" is accepted once it's lowered.
+- A `Run`'s options are off, it has no prefix, and its kind is ordinary, unless you ask otherwise.
+- The rest of a refusal's words give its reason.
+- A run or an entry that's put in a text looks as a record of your own would.
+- Runs and entries load back equal from a record of your own. A prefix is saved in a field named "prefix", and what was saved without that field loads with none.
+- An entry loads just if it could be built by hand.
+- Refusing a huge count takes no more memory than numbering the longest book, and a long prefix takes no more memory for having many pages.
+- A built program can number the longest books, follow references in them, save and load one, and refuse the largest count.
+- The examples above print what's shown, in a new program that adds the package. The demo's folios and references are right too.
+- The advice in UPGRADING.md on patterns, plain values and logs works.
 
 ## What's checked at run time
 A `Folio` that you build or change by hand panics if its number is below 1, or if it's a printed or blind page that would need a numeral above 3999. It also panics if it's a plate with a number, a style or a prefix, or any other page without both a number and a style. Tests try both sides of each limit.
+
+## Speed and size
+These figures were measured by hand, and no test checks them. Numbering a million pages takes about 32 MB and 7 ms, and a refusal takes no more. A million prefixes, or a million roman pages whose prefix is all roman letters, take about 0.1 s to number. Following a reference in a book of a million pages takes 2 to 4 ms, or about 10 ms if its pages have prefixes.
 
 ## Upgrading
 If you used an earlier version, read [UPGRADING.md](UPGRADING.md). It says what to change in your program, and warns that entries saved with an `is_blank` field don't carry over.

@@ -329,7 +329,7 @@ pub proof fn saved_book_loads_back(book: List<Folio>) {
   claim bytes.try_decode<List<Folio>>(bytes.encode(book)) == book
 }
 
-// ## Refusals
+// ## Refusing a book
 
 // A refusal never sends a designer to the wrong run. The book is fine up to the run that it names.
 pub proof fn runs_before_a_refusal_are_accepted(runs: [Run]) {
