@@ -7,6 +7,8 @@ part of folios
 pub fn assign(runs: [Run]) -> List<Folio> fails Refusal {
   // The claims and their definitions write 1_000_000 and 3999, and not `max_pages` and
   // `roman.largest`. So a slip in either constant fails a proof, and doesn't just move the limit.
+
+  // No page count stops the program, or gets a book past the limit.
   claim never panics
   claim if succeeds { result.size <= 1_000_000 }
 
