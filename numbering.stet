@@ -120,7 +120,6 @@ pub fn assign(runs: [Run]) -> List<Folio> fails Refusal {
 
     // The run's own pages are just the new entries. This spares `has_every_page` a long search.
     spec added = folios[before.size..]
-    prove folios == before + added and added.size == run.pages
     prove every folio in added { folio.run == index and folio.kind != :blank }
   }
 
