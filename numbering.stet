@@ -158,9 +158,9 @@ inline fn add_counted_pages(
   require first_number <= folios.size + 1
   require run.style == :arabic or first_number + run.pages - 1 <= roman.largest
 
+  folios.reserve(run.pages)
   prefix = if run.prefix.is_empty() { none } else { some(Frozen.of(run.prefix)) }
   spec before = folios
-  folios.reserve(run.pages)
   for page in 0..run.pages {
     invariant folios.size == before.size + page and folios[..before.size] == before
     invariant every done in 0..page {
